@@ -1,0 +1,73 @@
+// Which note owns which arm.
+import ./notes { Note }
+
+pub const arm_count = 8
+
+// The arms are numbered from the left.
+pub type ArmIndex = Int where 0 <= it < arm_count
+
+// A note is held just when it's the owner of an arm, so it can't be held without one, and an arm
+// has no room for a second.
+pub type Holds { pub readonly owners: [Note?; arm_count] }
+  // No note owns two arms.
+  claim every a in 0..arm_count {
+    every b in 0..arm_count { a == b or @owners[a] is none or @owners[a] != @owners[b] }
+  }
+
+pub fn Holds.new() -> Holds {
+  claim every owner in result.owners { owner is none }
+
+  Holds { owners: [none; arm_count] }
+}
+
+pub fn Holds.has(self, note: Note) -> Bool {
+  claim result == (any arm in 0..arm_count { @owners[arm] == some(note) })
+
+  @owners.has(some(note))
+}
+
+// The free arm with the most motion. Of several that tie, it's the leftmost.
+pub fn Holds.next_arm(self, motions: [Int; arm_count]) -> ArmIndex? {
+  claim (result is none) == (every arm in 0..arm_count { @owners[arm] is not none })
+  claim if result is some(best) {
+    @owners[best] is none
+      and (every arm in 0..arm_count { @owners[arm] is not none or motions[arm] <= motions[best] })
+  }
+
+  var liveliest: ArmIndex? = none
+  for arm in 0..arm_count {
+    if @owners[arm] is not none { continue }
+    if liveliest is some(best) and motions[best] >= motions[arm] { continue }
+    liveliest = arm
+  }
+
+  liveliest
+}
+
+// Gives the note an arm, unless it has one already. Returns false if there's none to give.
+pub fn Holds.hold(edit self, note: Note, motions: [Int; arm_count]) -> Bool {
+  claim result == @has(note)
+  claim result == (old @has(note) or (any arm in 0..arm_count { old @owners[arm] is none }))
+
+  // A new note goes to the free arm with the most motion, and nothing else changes.
+  claim every arm in 0..arm_count {
+    is_taken = not old @has(note) and old @next_arm(motions) == some(arm)
+    @owners[arm] == if is_taken { some(note) } else { old @owners[arm] }
+  }
+
+  // No note that's being held is ever cut off or moved by a new one.
+  claim every arm in 0..arm_count { old @owners[arm] is none or @owners[arm] == old @owners[arm] }
+
+  if @has(note) { return true }
+  arm = @next_arm(motions) else return false
+  @owners[arm] = note
+  true
+}
+
+pub fn Holds.release(edit self, note: Note) {
+  claim every arm in 0..arm_count {
+    @owners[arm] == if old @owners[arm] == some(note) { none } else { old @owners[arm] }
+  }
+
+  if @owners.find(some(note)) is some(arm) { @owners[arm] = none }
+}
