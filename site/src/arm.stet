@@ -47,8 +47,16 @@ pub fn Arm.tick(edit self, linger: Linger) {
   @pull_from_below()
   @drag()
   @slacken()
-  @speeds = faded(@speeds, linger)
-  @strains = faded(@strains, linger)
+  @fade(linger)
+}
+
+// Shrinks all of the arm's ripples by one part in `parts + 1`.
+pub fn Arm.fade(edit self, parts: Int) {
+  require parts > 0
+  claim energy(self) * (parts + 1) <= energy(old self) * parts
+
+  @speeds = faded(@speeds, parts)
+  @strains = faded(@strains, parts)
 }
 
 fn Arm.pull_from_above(edit self) {
@@ -92,14 +100,15 @@ fn Arm.slacken(edit self) {
   }
 }
 
-fn faded(values: [Int; weight_count], linger: Linger) -> [Int; weight_count] {
-  claim result.sum(square) * (linger + 1) <= values.sum(square) * linger
+fn faded(values: [Int; weight_count], parts: Int) -> [Int; weight_count] {
+  require parts > 0
+  claim result.sum(square) * (parts + 1) <= values.sum(square) * parts
 
   var left = values
   for i in 0..weight_count {
-    invariant left[..i].sum(square) * (linger + 1) <= values[..i].sum(square) * linger
+    invariant left[..i].sum(square) * (parts + 1) <= values[..i].sum(square) * parts
 
-    left[i] = springs.fade(values[i], linger)
+    left[i] = springs.fade(values[i], parts)
   }
 
   left

@@ -1,0 +1,172 @@
+// The eight arms together, and how neighbors cling.
+import ./arm { Arm, Outline, Weight, energy, gap, weight_count }
+import ./holds { ArmIndex, arm_count }
+import ./springs { Linger }
+import ./touches { Strength }
+
+pub const tick_length = 10ms
+
+// Pair n is arm n and the arm to its right.
+pub const pair_count = arm_count - 1
+pub type Pair = Int where 0 <= it < pair_count
+
+// Only the lower part of an arm has suckers.
+const first_sucker = 20
+pub type Sucker = Weight where it >= first_sucker
+
+// Two arms touch when their middles are this close.
+const thickness = gap / 12
+
+// A pinch is a tug once the hand is this far ahead of the weight that it holds.
+const tug_distance = gap * 2 / 5
+
+// Arms that were tugged apart swing back, and this keeps them from clinging again when they do.
+const shy_ticks = 800
+
+pub type Contact = apart | clinging(Sucker) | shy(ticks: Int)
+
+pub data Squid {
+  arms: [Arm; arm_count] = [Arm {}; arm_count],
+  contacts: [Contact; pair_count] = [:apart; pair_count],
+  // How far each arm's tip is swung to the right, by a turn of the elbow. That lets two straight
+  // arms stay together, and since it bends nothing, it makes no sound.
+  leans: [Int; arm_count] = [0; arm_count],
+}
+
+pub spec fn total_energy(squid: Squid) -> Int { squid.arms.sum(energy) }
+
+pub fn Squid.motions(self) -> [Int; arm_count] {
+  claim every index in 0..arm_count { result[index] == energy(@arms[index]) }
+
+  var motions = [0; arm_count]
+  for index, limb in @arms { motions[index] = limb.motion() }
+
+  motions
+}
+
+// How far each of an arm's weights is to the right of the first arm's elbow.
+pub fn Squid.places(self, index: ArmIndex) -> Outline {
+  var places = @arms[index].outline()
+  for weight in 0..weight_count {
+    places[weight] += index * gap + @leans[index] * (weight + 1) / weight_count
+  }
+
+  places
+}
+
+pub fn Squid.is_clinging(self, pair: Pair) -> Bool { @contacts[pair] is :clinging(_) }
+
+// Lets time pass with nobody touching the squid.
+pub fn Squid.tick(edit self, linger: Linger) {
+  // Ripples die down, even when they're traded.
+  claim total_energy(self) * (linger + 1) <= total_energy(old self) * linger
+
+  // Arms never let go by themselves.
+  claim every pair in 0..pair_count {
+    not old @is_clinging(pair) or @contacts[pair] == old @contacts[pair]
+  }
+
+  tick_each(edit @arms, linger)
+  trade_ripples(edit @arms, @contacts)
+  @leans = @next_leans()
+  for pair in 0..pair_count { @contacts[pair] = @next_contact(pair) }
+}
+
+fn tick_each(edit arms: [Arm; arm_count], linger: Linger) {
+  claim arms.sum(energy) * (linger + 1) <= (old arms).sum(energy) * linger
+
+  for index in 0..arm_count {
+    invariant arms[..index].sum(energy) * (linger + 1) <= (old arms)[..index].sum(energy) * linger
+
+    arms[index].tick(linger)
+  }
+}
+
+// Two weights that are stuck together swap their speeds at each tick, and so move as one.
+fn trade_ripples(edit arms: [Arm; arm_count], contacts: [Contact; pair_count]) {
+  claim arms.sum(energy) == (old arms).sum(energy)
+
+  for pair in 0..pair_count {
+    :clinging(at) = contacts[pair] else continue
+    (left, right) = (arms[pair].speeds[at], arms[pair + 1].speeds[at])
+    arms[pair].speeds[at] = right
+    arms[pair + 1].speeds[at] = left
+  }
+}
+
+// Each elbow relaxes a little, and then turns as far as it must to keep clinging arms together.
+fn Squid.next_leans(self) -> [Int; arm_count] {
+  var moved = copy self
+  for edit lean in moved.leans { lean = springs.fade(lean, 70) }
+
+  // The arms from `first` to `pair` are already joined, so they turn as one.
+  var first = 0
+  for pair in 0..pair_count {
+    :clinging(at) = @contacts[pair] else {
+      first = pair + 1
+      continue
+    }
+
+    distance = moved.places(pair + 1)[at] - moved.places(pair)[at]
+    turn = distance.clamp(-gap / 4, gap / 4) * weight_count / (at + 1)
+    share = turn / (pair - first + 2)
+    for index in first..=pair { moved.leans[index] += share }
+    moved.leans[pair + 1] -= turn - share
+  }
+
+  moved.leans
+}
+
+fn Squid.next_contact(self, pair: Pair) -> Contact {
+  match @contacts[pair] {
+    :clinging(at) => :clinging(at)
+    :shy(ticks) if ticks > 0 => :shy(ticks - 1)
+    :shy(_) => if @touching_at(pair) is none { :apart } else { :shy(0) }
+    :apart => if @touching_at(pair) is some(at) { :clinging(at) } else { :apart }
+  }
+}
+
+// The highest sucker at which two neighbors meet or cross.
+fn Squid.touching_at(self, pair: Pair) -> Sucker? {
+  (left, right) = (@places(pair), @places(pair + 1))
+  for at in first_sucker..weight_count {
+    if right[at] - left[at] <= thickness { return at }
+  }
+
+  none
+}
+
+// Draws a pinched weight one tick's way toward the hand, which is at `target`. An arm that's drawn
+// away from one that it clings to resists, until the pull becomes a tug.
+pub fn Squid.pinch(edit self, index: ArmIndex, at: Weight, target: Int) {
+  pull = target - @places(index)[at]
+  (behind, ahead) = if pull > 0 { (index - 1, index) } else { (index, index - 1) }
+
+  var ticks_to_arrive = 7
+  if Pair.of(behind) is some(pair) and @is_clinging(pair) {
+    if pull.abs() > tug_distance { @tug(pair) } else { ticks_to_arrive = 50 }
+  }
+
+  // An arm that's led back on purpose may cling again at once.
+  if Pair.of(ahead) is some(pair) and @contacts[pair] is :shy(_) and pull.abs() > tug_distance / 4 {
+    @contacts[pair] = :shy(0)
+  }
+
+  touches.pinch(edit @arms[index], at, pull.clamp(-gap, gap) / ticks_to_arrive)
+}
+
+// Separates two clinging arms. Each gets a ripple as the suckers let go.
+pub fn Squid.tug(edit self, pair: Pair) {
+  claim not @is_clinging(pair)
+  claim every other in 0..pair_count { other == pair or @contacts[other] == old @contacts[other] }
+
+  :clinging(at) = @contacts[pair] else return
+  @contacts[pair] = :shy(shy_ticks)
+  touches.flick(edit @arms[pair], at, -0.4)
+  touches.flick(edit @arms[pair + 1], at, 0.4)
+}
+
+// Swings two neighbors together, so that they cling three quarters of the way down.
+pub fn Squid.join(edit self, pair: Pair) {
+  if not @is_clinging(pair) { @contacts[pair] = :clinging(weight_count * 3 / 4) }
+}

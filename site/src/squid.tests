@@ -1,0 +1,107 @@
+const linger = 1500
+
+fn run(edit squid: Squid, ticks: Int) {
+  for _ in 0..ticks { squid.tick(linger) }
+}
+
+// Holds a weight, and moves the hand steadily from where that is to `gaps`.
+fn lead(edit squid: Squid, index: ArmIndex, at: Weight, gaps: F64, ticks: Int) {
+  from = squid.places(index)[at]
+  for tick in 1..=ticks {
+    squid.pinch(index, at, from + (touches.in_units(gaps) - from) * tick / ticks)
+    squid.tick(linger)
+  }
+}
+
+fn clinging_pairs(squid: Squid) -> List<Int> {
+  var pairs = List<Int>()
+  for pair in 0..pair_count {
+    if squid.is_clinging(pair) { pairs.push(pair) }
+  }
+
+  pairs
+}
+
+fn with_pair_2_clinging() -> Squid {
+  var squid = Squid {}
+  lead(edit squid, 2, 30, 3.1, 100)
+  squid
+}
+
+test "a ripple stays in its own arm while that touches no other" {
+  var squid = Squid {}
+  touches.flick(edit squid.arms[2], 20, 1.0)
+  run(edit squid, 1500)
+  expect squid.motions()[2] > 0 and squid.motions().count(motion => motion > 0) == 1
+}
+
+test "an arm that's led to its neighbor clings where they touch" {
+  expect clinging_pairs(with_pair_2_clinging()) == [2]
+  expect with_pair_2_clinging().contacts[2] is :clinging(28..=30)
+}
+
+test "the tops of two arms have no suckers" {
+  var squid = Squid {}
+  for _ in 0..10 { squid.pinch(2, 9, gap * 4) }
+  squid.tick(linger)
+  expect squid.places(2)[9] > squid.places(3)[9] and clinging_pairs(squid).is_empty()
+}
+
+test "clinging arms trade two fifths of a ripple that passes, and no other arm gets any" {
+  var squid = Squid {}
+  squid.join(2)
+  touches.flick(edit squid.arms[2], 10, 0.5)
+
+  // By now the half of the ripple that ran downward has passed the place where they cling. A rigid
+  // joint would trade half of that, but this one gives a little between two swaps.
+  run(edit squid, 220)
+  motions = squid.motions()
+  expect (F64(motions[3]) / F64(motions.sum())).is_near(0.2, 0.04)
+  expect motions.count(motion => motion > 0) == 2
+}
+
+test "arms that are left clinging stay together, and come to rest straight" {
+  var squid = Squid {}
+  for pair in 0..pair_count { squid.join(pair) }
+  touches.flick(edit squid.arms[0], 10, 1.0)
+  run(edit squid, 9000)
+  expect squid.arms == [Arm {}; arm_count] and clinging_pairs(squid).size == pair_count
+  for index in 0..arm_count {
+    expect (squid.places(index)[36] - gap * 7 / 2).abs() < gap / 100
+  }
+}
+
+test "a gentle pull draws both arms, and a tug separates them" {
+  var squid = Squid {}
+  squid.join(2)
+  run(edit squid, 100)
+  lead(edit squid, 2, 36, 2.1, 200)
+  expect clinging_pairs(squid) == [2] and squid.places(3)[36] < gap * 24 / 10
+  lead(edit squid, 2, 36, 1.4, 20)
+  expect clinging_pairs(squid).is_empty()
+}
+
+test "pushing an arm into its partner isn't a tug" {
+  var squid = with_pair_2_clinging()
+  lead(edit squid, 2, 30, 3.6, 5)
+  expect squid.is_clinging(2)
+}
+
+test "arms that were tugged apart don't cling as they swing back, unless they're led" {
+  var squid = with_pair_2_clinging()
+  lead(edit squid, 2, 30, 1.6, 30)
+  var left_alone = copy squid
+  run(edit left_alone, 790)
+  expect not left_alone.is_clinging(2)
+  lead(edit squid, 2, 30, 3.5, 80)
+  expect squid.is_clinging(2)
+}
+
+test "once they're apart and still, arms hang straight down again" {
+  var squid = Squid {}
+  squid.join(4)
+  run(edit squid, 50)
+  squid.tug(4)
+  run(edit squid, 9000)
+  expect squid == Squid {}
+}
