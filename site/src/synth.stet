@@ -1,0 +1,125 @@
+// Turns waves into samples. This runs on the browser's audio thread.
+import math { pi }
+import ./arm { weight_count }
+import ./notes { Note }
+import ./wave { Wave, steps_in_cycle }
+
+// A held note, its arm's wave just now, and where that arm is, from 0 on the left to 1 on the
+// right.
+pub data Tone { note: Note, wave: Wave, pan: F64 }
+
+// A voice's place in its cycle is a count of these parts.
+const cycle = 1 << 30
+
+// The arms move a frame at a time, and a voice takes this long to go from one wave to the next.
+const glide_seconds = 0.04
+const attack_seconds = 0.06
+const release_seconds = 0.35
+
+// Each of the eight voices has this share of full volume.
+const headroom = 0.125
+
+type Share = F64 where 0.0 <= it <= 1.0
+
+data Voice {
+  note: Note,
+  // How far the voice moves through its cycle at each sample, which is its pitch.
+  stride: Int,
+  phase: Int = 0,
+  from: Wave = wave.silence,
+  to: Wave = wave.silence,
+  // How much of the way it has gone from one wave to the other.
+  glide: Share = 0.0,
+  volume: Share = 0.0,
+  pan: F64 = 0.5,
+  is_held: Bool = true,
+}
+
+pub type Synth { sample_rate: F64, voices: List<Voice> = [] }
+  // A voice's pitch depends on its note and on nothing else.
+  claim every voice in @voices { voice.stride == stride_of(voice.note, @sample_rate) }
+
+pub fn Synth.new(sample_rate: F64) -> Synth { Synth { sample_rate } }
+
+// Plays these tones from now on, and lets any others fade.
+pub fn Synth.play(edit self, tones: [Tone]) {
+  for edit voice in @voices { voice.is_held = false }
+
+  for tone in tones {
+    if not @voices.any(voice => voice.note == tone.note) {
+      stride = stride_of(tone.note, @sample_rate)
+      @voices.push(Voice { note: tone.note, stride, pan: tone.pan })
+    }
+
+    for edit voice in @voices {
+      if voice.note == tone.note { voice.follow(tone.wave) }
+    }
+  }
+}
+
+// Adds the next samples to a silent block, in which left and right take turns.
+pub fn Synth.fill(edit self, edit block: [F32]) {
+  for edit voice in @voices { voice.add_to(edit block, 1.0 / @sample_rate) }
+
+  @voices.retain(voice => voice.is_held or voice.volume > 0.0)
+}
+
+fn stride_of(note: Note, sample_rate: F64) -> Int {
+  (notes.frequency(note) / sample_rate * F64(cycle)).round().to_int_clamped(0, cycle)
+}
+
+fn Voice.follow(edit self, latest: Wave) {
+  // A new shape doesn't disturb the reading.
+  claim @note == old @note and @stride == old @stride and @phase == old @phase
+
+  for weight in 0..weight_count { @from[weight] = @mix(@from[weight], @to[weight]) }
+
+  @to = latest
+  @glide = 0.0
+  @is_held = true
+}
+
+fn Voice.add_to(edit self, edit block: [F32], sample_seconds: F64) {
+  // The outline is read at one steady rate, whatever its shape.
+  claim @note == old @note and @stride == old @stride
+  claim @phase.floor_mod(cycle) == (old @phase + block.size / 2 * @stride).floor_mod(cycle)
+
+  (left, right) = ((@pan * pi / 2.0).cos(), (@pan * pi / 2.0).sin())
+  swell = sample_seconds / if @is_held { attack_seconds } else { -release_seconds }
+  for frame in 0..block.size / 2 {
+    sample = @sample() * @volume * @volume * headroom
+    block[2 * frame] += F32(sample * left)
+    block[2 * frame + 1] += F32(sample * right)
+    @phase = (@phase + @stride).floor_mod(cycle)
+    @glide = (@glide + sample_seconds / glide_seconds).clamp(0.0, 1.0)
+    @volume = (@volume + swell).clamp(0.0, 1.0)
+  }
+}
+
+spec fn is_silent(voice: Voice) -> Bool {
+  every weight in 0..weight_count { voice.from[weight] == 0.0 and voice.to[weight] == 0.0 }
+}
+
+fn Voice.sample(self) -> F64 {
+  claim if is_silent(self) { result == 0.0 }
+
+  place = @phase * steps_in_cycle
+  step = place / cycle
+  part = F64(place % cycle) / F64(cycle)
+  between(@level(step - 1), @level(step), @level(step + 1), @level(step + 2), part)
+}
+
+// The level part of the way from b to c, along a smooth curve. Straight lines would add a buzz.
+fn between(a: F64, b: F64, c: F64, d: F64, t: F64) -> F64 {
+  claim if a == 0.0 and b == 0.0 and c == 0.0 and d == 0.0 and t.abs() <= 1.0 { result == 0.0 }
+
+  b + 0.5 * t * (c - a + t * (2.0 * a - 5.0 * b + 4.0 * c - d + t * (3.0 * (b - c) + d - a)))
+}
+
+fn Voice.level(self, step: Int) -> F64 {
+  claim if is_silent(self) { result == 0.0 }
+
+  @mix(wave.level_at(@from, step), wave.level_at(@to, step))
+}
+
+fn Voice.mix(self, earlier: F64, later: F64) -> F64 { earlier * (1.0 - @glide) + later * @glide }

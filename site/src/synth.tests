@@ -1,0 +1,118 @@
+import math { tau }
+import ./arm { Arm }
+import ./touches
+
+// At this rate, a cycle of A2 is exactly 400 samples long.
+const rate = 44_000.0
+const a2 = 45
+
+fn sine(harmonic: Int) -> Wave {
+  var levels = wave.silence
+  for i in 0..weight_count {
+    levels[i] = (tau * F64(harmonic * (i + 1)) / F64(steps_in_cycle)).sin()
+  }
+
+  levels
+}
+
+// The next samples, with left and right taking turns.
+fn listen(edit synth: Synth, seconds: F64) -> List<F64> {
+  var block = List.filled(2 * (seconds * rate).round().to_int_clamped(0, 1 << 20), F32(0.0))
+  synth.fill(edit block)
+  block.map(sample => F64(sample))
+}
+
+fn left_of(samples: [F64]) -> List<F64> { samples.chunks(2).map(frame => frame[0]) }
+
+fn peak(samples: [F64]) -> F64 { samples.map(sample => sample.abs()).max() else 0.0 }
+
+// The size of the part of a sound that's at one frequency.
+fn strength_at(samples: [F64], frequency: F64) -> F64 {
+  var x = 0.0, y = 0.0
+  for i, sample in samples {
+    angle = tau * frequency * F64(i) / rate
+    x += sample * angle.cos()
+    y += sample * angle.sin()
+  }
+
+  2.0 * x.hypot(y) / F64(samples.size)
+}
+
+fn sounding(tones: [Tone]) -> Synth {
+  var synth = Synth(rate)
+  synth.play(tones)
+  _ = listen(edit synth, 0.1)
+  synth
+}
+
+test "two notes each play their own wave at their own pitch" {
+  var synth = sounding([
+    Tone { note: a2, wave: sine(1), pan: 0.0 },
+    Tone { note: a2 + 12, wave: sine(3), pan: 0.0 },
+  ])
+
+  heard = left_of(listen(edit synth, 0.5))
+  for frequency in [110.0, 660.0] { expect strength_at(heard, frequency).is_near(0.125, 0.001) }
+  for frequency in [108.0, 220.0, 330.0] { expect strength_at(heard, frequency) < 0.001 }
+}
+
+test "a note stays on its pitch while its arm is flicked, stroked, stiffened and pinched" {
+  var limb = Arm {}, synth = Synth(rate), heard = List<F64>()
+  for tick in 0..400 {
+    match tick {
+      0 => touches.flick(edit limb, 15, 1.0)
+      100 => touches.stroke(edit limb, 0, 47)
+      200 => touches.stiffen(edit limb, 30)
+      300..=399 => touches.pinch(edit limb, 20, 20_000)
+      else => {}
+    }
+
+    limb.tick(1500)
+    synth.play([Tone { note: a2, wave: wave.of(limb.outline()), pan: 0.0 }])
+    heard.extend(left_of(listen(edit synth, 0.01)))
+  }
+
+  // In each half second, the sound is most like itself one cycle later.
+  for part in heard.chunks(22_000) {
+    var differences = List<F64>()
+    for lag in 396..=404 {
+      var total = 0.0
+      for i in 0..21_000 { total += (part[i] - part[i + lag]).abs() }
+
+      differences.push(total)
+    }
+
+    expect differences.min() == differences[4]
+  }
+}
+
+test "a note whose arm has come to rest is exactly silent" {
+  var synth = sounding([Tone { note: a2, wave: sine(1), pan: 0.5 }])
+  synth.play([Tone { note: a2, wave: wave.of(Arm {}.outline()), pan: 0.5 }])
+  expect peak(listen(edit synth, 0.05)) > 0.01
+  expect peak(listen(edit synth, 0.05)) == 0.0
+}
+
+test "a note that's let go fades out, and its voice is freed" {
+  var synth = sounding([Tone { note: a2, wave: sine(1), pan: 0.5 }])
+  synth.play([])
+  expect peak(listen(edit synth, 0.36)) > 0.01
+  expect peak(listen(edit synth, 0.1)) == 0.0 and synth.voices.is_empty()
+}
+
+test "starting, reshaping, letting go and starting again make no click" {
+  var synth = Synth(rate), heard: List<F64> = [0.0]
+  for harmonic in [1, -1, 0, 1, 0] {
+    synth.play(if harmonic == 0 { [] } else { [Tone { note: a2, wave: sine(harmonic), pan: 0.0 }] })
+    heard.extend(left_of(listen(edit synth, 0.0975)))
+  }
+
+  // The sine wave itself moves by up to 0.002 in a sample.
+  for i in 1..heard.size { expect (heard[i] - heard[i - 1]).abs() < 0.0025 }
+}
+
+test "an arm on the right is heard on the right" {
+  var synth = sounding([Tone { note: a2, wave: sine(1), pan: 1.0 }])
+  heard = listen(edit synth, 0.1)
+  expect peak(left_of(heard)) < 1e-6 and peak(heard) > 0.1
+}
