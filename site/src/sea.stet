@@ -1,0 +1,47 @@
+// The squid as it is now, and the passing of time.
+import ./squid { Squid, tick_length }
+import ./stage { Stage }
+import ./touches
+
+// A hidden tab may be woken only once a second. After a longer gap, such as a laptop's sleep, the
+// squid carries on from where it was.
+const longest_gap = 2s
+
+pub var animal = just_arrived()
+pub var area = Stage { width: 950.0, height: 800.0 }
+
+// How far the squid has been moved, on the monotonic clock.
+var moved_until = Clock.monotonic()
+
+// The squid has just swum into view, so the first note has a ripple to play.
+fn just_arrived() -> Squid {
+  var arrived = Squid {}
+  for index, strength in [0.3, -0.5, 0.4, 0.75, -0.35, 0.6, -0.45, 0.25] {
+    touches.flick(edit arrived.arms[index], 8 + index * 13 % 31, strength)
+  }
+
+  touches.stroke(edit arrived.arms[5], 4, 24)
+  for _ in 0..40 { arrived.tick(1500) }
+
+  arrived
+}
+
+pub fn resize(width: F64, height: F64) { @area = Stage { width, height } }
+
+// Moves everything on to the present.
+pub fn catch_up() {
+  now = Clock.monotonic()
+  if now - @moved_until > longest_gap { @moved_until = now - longest_gap }
+  while now - @moved_until >= tick_length {
+    @animal.tick(1500)
+    @moved_until += tick_length
+  }
+}
+
+// A hidden tab gets no frames, but it's still heard, so its ripples have to go on dying down.
+task keep_time {
+  loop {
+    await sleep(30ms)
+    catch_up()
+  }
+}
