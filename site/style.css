@@ -38,3 +38,20 @@ main > header p { margin: 0.6rem 0 0; color: var(--dim) }
 }
 
 .stage canvas { display: block; width: 100%; height: 100% }
+
+.controls {
+  grid-area: controls;
+  display: flex;
+  flex-direction: column;
+  gap: 1.1rem;
+  padding: 1.1rem 0.5rem 1.25rem 2rem;
+}
+
+.controls section { display: grid; gap: 0.55rem }
+.controls section > header { display: flex; align-items: center; gap: 0.2rem; min-height: 1.75rem }
+.controls h2 { flex: 1; margin: 0; font-size: 1.15rem; font-weight: 400 }
+.aside { margin: 0; font-size: 0.78rem; line-height: 1.4; color: var(--dim) }
+
+@media (hover: none) {
+  .keys-only { display: none !important }
+}

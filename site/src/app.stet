@@ -1,13 +1,39 @@
+import ./cards { Cards }
+import ./keyboard { Keyboard }
+import ./keys
+import ./player
 import ./scene { Scene }
 
 view Page() {
-  <main class="dark">
+  <main class="dark" on.keydown={press(event)} on.keyup={player.key_up(event.code)}>
     <header>
       <h1>"The Squid’s Long Arms"</h1>
       <p>"Each note that you hold takes an arm, and the arm’s shape is its sound wave."</p>
     </header>
     <div class="stage">
       <Scene/>
+      <Cards/>
+    </div>
+    <div class="controls">
+      <Keyboard/>
     </div>
   </main>
+}
+
+fn press(event: KeyEvent) {
+  // A Mac doesn't report a key that comes up while Command is down.
+  if event.meta { player.lift_all_keys() }
+  if event.repeat or event.ctrl or event.alt or event.meta { return }
+
+  match event.code {
+    "KeyZ" => player.shift_octave(-1)
+    "KeyX" => player.shift_octave(1)
+    "Escape" => player.release_all()
+    else => {
+      note = keys.note_for(event.code, player.octave) else return
+      if event.shift { player.toggle(note) } else { player.key_down(event.code, note) }
+    }
+  }
+
+  event.prevent_default()
 }

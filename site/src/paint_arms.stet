@@ -2,17 +2,25 @@
 import browser
 import math { tau }
 import ./arm { Arm, gap, weight_count }
-import ./holds { ArmIndex, arm_count }
+import ./holds { ArmIndex, Holds, arm_count }
+import ./notes { Note }
 import ./springs { slack, stiffest }
 import ./squid { Squid, pair_count }
 import ./stage { Point, Stage }
+import ./wave
 
-pub fn paint(pen: CanvasRenderingContext2D, area: Stage, animal: Squid) {
+pub fn paint(pen: CanvasRenderingContext2D, area: Stage, animal: Squid, held: Holds) {
   pen.line_cap = :round
   pen.line_join = :round
   for index in 0..arm_count {
     points = area.points(animal, index)
-    color = "#d9b4bd"
+    owner = held.owners[index]
+    color = color_of(owner)
+    if owner is some(note) {
+      loudness = wave.loudness(wave.of(animal.arms[index].outline()))
+      paint_glow(pen, area, area.elbow(index), points, notes.hue(note), loudness)
+    }
+
     paint_upper_arm(pen, area, index, color)
     paint_stiffness(pen, area, animal.arms[index], points)
     paint_filament(pen, area, area.elbow(index), points, color)
@@ -23,6 +31,10 @@ pub fn paint(pen: CanvasRenderingContext2D, area: Stage, animal: Squid) {
     :clinging(at) = animal.contacts[pair] else continue
     paint_cling(pen, area.points(animal, pair)[at], area.points(animal, pair + 1)[at])
   }
+}
+
+fn color_of(owner: Note?) -> Text {
+  if owner is some(note) { "hsl({notes.hue(note)} 95% 76%)" } else { "#b79aa9" }
 }
 
 // The width of an arm at its elbow.
@@ -70,6 +82,23 @@ fn trace(pen: CanvasRenderingContext2D, elbow: Point, points: [Point]) {
   for i, point in points {
     next = points[min(i + 1, points.size - 1)]
     pen.quadratic_curve_to(point.x, point.y, (point.x + next.x) / 2.0, (point.y + next.y) / 2.0)
+  }
+}
+
+// An arm that has a note shines with it, and more brightly the louder it is.
+fn paint_glow(
+  pen: CanvasRenderingContext2D,
+  area: Stage,
+  elbow: Point,
+  points: [Point],
+  hue: Int,
+  loudness: F64,
+) {
+  trace(pen, elbow, points)
+  pen.stroke_style = "hsl({hue} 100% 60% / {0.015 + 0.07 * loudness})"
+  for width in [10.0, 7.0, 4.5, 2.8, 1.8] {
+    pen.line_width = girth(area) * width
+    pen.stroke()
   }
 }
 

@@ -3,6 +3,7 @@ import browser
 import ./paint_arms
 import ./paint_body
 import ./paint_water
+import ./player
 import ./sea
 
 pub view Scene() {
@@ -41,6 +42,6 @@ fn fit(canvas: HTMLCanvasElement, pen: CanvasRenderingContext2D) {
 fn paint(pen: CanvasRenderingContext2D, seconds: F64) {
   pen.clear_rect(0, 0, sea.area.width, sea.area.height)
   paint_water.paint(pen, sea.area, seconds)
-  paint_arms.paint(pen, sea.area, sea.animal)
+  paint_arms.paint(pen, sea.area, sea.animal, player.held)
   paint_body.paint(pen, sea.area, seconds)
 }

@@ -2,6 +2,7 @@
 import ./squid { Squid, tick_length }
 import ./stage { Stage }
 import ./touches
+import ./wave
 
 // A hidden tab may be woken only once a second. After a longer gap, such as a laptop's sleep, the
 // squid carries on from where it was.
@@ -9,6 +10,9 @@ const longest_gap = 2s
 
 pub var animal = just_arrived()
 pub var area = Stage { width: 950.0, height: 800.0 }
+
+pub live motions = @animal.motions()
+pub live waves = @animal.arms.map(limb => wave.of(limb.outline()))
 
 // How far the squid has been moved, on the monotonic clock.
 var moved_until = Clock.monotonic()

@@ -1,0 +1,44 @@
+import test_tabs { BrowserTab, css, open_tab, wait }
+
+pub const canvas = css("canvas")
+
+// Most tests don't look at the canvas, and are much quicker if it's seldom painted.
+pub fn open_page() -> BrowserTab {
+  tab = open_tab("/")
+  tab.set_frame_rate(2)
+  wait(100ms)
+  tab
+}
+
+// Opens the page, and waits for the ripples that the squid arrives with to die.
+pub fn open_still_page() -> BrowserTab {
+  tab = open_page()
+  tab.hide()
+  wait(90s)
+  tab.show()
+  tab
+}
+
+// In the tests' window the canvas is 880 by 800, so the arms hang 92.6 apart about x = 440.
+pub fn resting_x(index: Int) -> F64 { 440.0 + (F64(index) - 3.5) * 880.0 / 9.5 }
+
+// What each arm's card says, such as "D3 147 Hz", "next" or "free".
+pub fn owners(tab: BrowserTab) -> List<Text> { tab.texts(css(".cards .owner")) }
+
+// The notes on the cards, from the left.
+pub fn held_notes(tab: BrowserTab) -> List<Text> {
+  tab.texts(css(".cards .held .owner")).map(text => text.cut(' ').0)
+}
+
+// The heights of the wave on an arm's card.
+pub fn drawn_wave(tab: BrowserTab, index: Int) -> List<F64> {
+  points = tab.attribute(css(".cards li:nth-child({index + 1}) polyline"), "points") else ""
+  points.words()
+    .list()
+    .map(point => -((point.cut(',').1 else "").to_float() else panic("not a point")))
+}
+
+// The arms whose cards show anything but a flat line.
+pub fn rippling_arms(tab: BrowserTab) -> List<Int> {
+  [0, 1, 2, 3, 4, 5, 6, 7].filter(index => drawn_wave(tab, index).any(height => height != 0.0))
+}

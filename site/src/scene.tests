@@ -1,0 +1,32 @@
+import test_tabs { BrowserTab, wait }
+import ./helpers { canvas, open_page, open_still_page, resting_x, rippling_arms }
+
+with test_tabs
+
+fn is_painted(tab: BrowserTab, x: F64, y: F64) -> Bool { tab.color_at(canvas, x, y).a > 150 }
+
+fn hangs_straight(tab: BrowserTab, index: Int) -> Bool {
+  [320.0, 410.0, 500.0, 590.0, 680.0].all(y => is_painted(tab, resting_x(index), y))
+}
+
+test "the squid arrives rippling, and left alone its arms come to hang straight" {
+  tab = open_page()
+  wait(2s)
+  expect not hangs_straight(tab, 3) and rippling_arms(tab).size == 8
+  wait(90s)
+  for index in 0..8 { expect hangs_straight(tab, index) }
+  expect rippling_arms(tab).is_empty()
+}
+
+test "ripples die down in a hidden tab too" { expect rippling_arms(open_still_page()).is_empty() }
+
+test "the arm that has a note takes its color" {
+  tab = open_still_page()
+  tab.click("D3")
+  wait(1s)
+  (lit, unlit) =
+    (tab.color_at(canvas, resting_x(0), 400.0), tab.color_at(canvas, resting_x(1), 400.0))
+
+  // D is sea green, and a free arm is pink.
+  expect lit.g > lit.r + 80 and unlit.r > unlit.g
+}
