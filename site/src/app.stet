@@ -3,6 +3,7 @@ import ./keyboard { Keyboard }
 import ./keys
 import ./player
 import ./scene { Scene }
+import ./speaker
 
 view Page() {
   <main class="dark" on.keydown={press(event)} on.keyup={player.key_up(event.code)}>
@@ -15,6 +16,11 @@ view Page() {
       <Cards/>
     </div>
     <div class="controls">
+      if speaker.has_failed {
+        <p class="alert warning" role="alert">
+          "This browser wouldn’t start the sound. The page needs Web Audio, and an https address."
+        </p>
+      }
       <Keyboard/>
     </div>
   </main>

@@ -4,9 +4,8 @@ import ./stage { Stage }
 import ./touches
 import ./wave
 
-// A hidden tab may be woken only once a second. After a longer gap, such as a laptop's sleep, the
-// squid carries on from where it was.
-const longest_gap = 2s
+// After a longer gap than this, such as a laptop's sleep, the squid carries on from where it was.
+const longest_gap = 3s
 
 pub var animal = just_arrived()
 pub var area = Stage { width: 950.0, height: 800.0 }
@@ -42,10 +41,10 @@ pub fn catch_up() {
   }
 }
 
-// A hidden tab gets no frames, but it's still heard, so its ripples have to go on dying down.
+// A hidden tab gets no frames, and its ripples still have to die down.
 task keep_time {
   loop {
-    await sleep(30ms)
+    await sleep(1s)
     catch_up()
   }
 }

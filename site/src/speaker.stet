@@ -1,0 +1,105 @@
+// Plays the held notes through the browser's audio.
+import browser
+import random
+import sound
+import ./holds { arm_count }
+import ./player
+import ./sea
+import ./synth { Synth, Tone }
+
+const echo_seconds = 4.0
+
+// A browser allows sound only after a click or a key press, so this is made at the first of those.
+var audio: AudioContext? = none
+
+pub var has_failed = false
+
+// Later clicks and keys revive sound that a phone has interrupted.
+task wake_on_input {
+  document.on_click(_ => wake())
+  document.on_keydown(_ => wake())
+  await until @has_failed
+}
+
+action wake() {
+  overlap if running
+
+  if not window.supports("AudioContext") {
+    @has_failed = true
+    return
+  }
+
+  if @audio is none { @audio = AudioContext() }
+  context = @audio else return
+  if context.state != :running {
+    await context.resume() catch _ { @has_failed = true }
+  }
+}
+
+task play {
+  run while @audio is not none
+
+  context = @audio else return
+  rate = context.sample_rate
+  var (node, kept) = await sound.keep(context, () => Synth(rate), Synth.fill, channels: 2) else {
+    @has_failed = true
+    return
+  }
+
+  connect(node, context)
+  loop {
+    // This doesn't rely on frames, since a hidden tab has none and is still heard.
+    sea.catch_up()
+    tones = held_tones()
+    await kept.run((edit it) => it.play(tones))
+    if tones.is_empty() { await until player.is_holding } else { await sleep(25ms) }
+  }
+}
+
+fn held_tones() -> List<Tone> {
+  var tones = List<Tone>()
+  for index, owner in player.held.owners {
+    note = owner else continue
+    pan = 0.2 + 0.6 * F64(index) / F64(arm_count - 1)
+    tones.push(Tone { note, wave: sea.waves[index], pan })
+  }
+
+  tones
+}
+
+// Sends the synth to the loudspeakers, both directly and by an echo.
+fn connect(source: AudioNode, context: AudioContext) {
+  // Fine ripples are much smaller than slow swings, so they need some help to be heard.
+  bright = BiquadFilterNode(context, type: :highshelf, frequency: 900, gain: 6)
+  echo = ConvolverNode(context, buffer: cavern(context.sample_rate))
+  echo_level = GainNode(context, gain: 0.5)
+  volume = GainNode(context, gain: 1.5)
+  limiter = DynamicsCompressorNode(context, threshold: -6, knee: 4, ratio: 20, attack: 0.002)
+
+  source.connect(bright)
+  bright.connect(volume)
+  bright.connect(echo)
+  echo.connect(echo_level)
+  echo_level.connect(volume)
+  volume.connect(limiter)
+  limiter.connect(context.destination)
+}
+
+// How a vast, dark space answers a click, which is with noise that dulls as it fades.
+fn cavern(sample_rate: F64) -> AudioBuffer {
+  length = (echo_seconds * sample_rate).to_int_clamped(1, 1 << 22)
+  buffer = AudioBuffer(length: length, number_of_channels: 2, sample_rate: sample_rate)
+  var noise = random.new(1)
+  for channel in 0..2 {
+    var samples = List<F32>(), level = 0.0
+    for i in 0..length {
+      left = 1.0 - F64(i) / F64(length)
+      level += (noise.float() * 2.0 - 1.0 - level) * (0.08 + 0.4 * left)
+      samples.push(F32(level * left * left * left))
+    }
+
+    buffer.copy_to_channel(Float32Array(samples), channel)
+  }
+
+  buffer
+}
