@@ -37,7 +37,9 @@ main > header p { margin: 0.6rem 0 0; color: var(--dim) }
   container-type: size;
 }
 
-.stage canvas { display: block; width: 100%; height: 100% }
+.stage canvas { display: block; width: 100%; height: 100%; touch-action: none; cursor: crosshair }
+.stage canvas.tool-pinch { cursor: grab }
+.stage canvas.tool-pinch:active { cursor: grabbing }
 
 .controls {
   grid-area: controls;

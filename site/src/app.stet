@@ -3,7 +3,9 @@ import ./keyboard { Keyboard }
 import ./keys
 import ./player
 import ./scene { Scene }
+import ./sea
 import ./speaker
+import ./toolbox { Toolbox }
 
 view Page() {
   <main class="dark" on.keydown={press(event)} on.keyup={player.key_up(event.code)}>
@@ -22,6 +24,7 @@ view Page() {
         </p>
       }
       <Keyboard/>
+      <Toolbox/>
     </div>
   </main>
 }
@@ -34,6 +37,10 @@ fn press(event: KeyEvent) {
   match event.code {
     "KeyZ" => player.shift_octave(-1)
     "KeyX" => player.shift_octave(1)
+    "Digit1" => sea.choose(:flick)
+    "Digit2" => sea.choose(:stroke)
+    "Digit3" => sea.choose(:pinch)
+    "Digit4" => sea.choose(:stiffen)
     "Escape" => player.release_all()
     else => {
       note = keys.note_for(event.code, player.octave) else return
@@ -42,4 +49,13 @@ fn press(event: KeyEvent) {
   }
 
   event.prevent_default()
+}
+
+// A key or a button that's let go in another window is never reported.
+task let_go_on_leaving {
+  loop {
+    await Window.wait_for(["blur"])
+    player.lift_all_keys()
+    sea.lift_all()
+  }
 }

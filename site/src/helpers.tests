@@ -42,3 +42,10 @@ pub fn drawn_wave(tab: BrowserTab, index: Int) -> List<F64> {
 pub fn rippling_arms(tab: BrowserTab) -> List<Int> {
   [0, 1, 2, 3, 4, 5, 6, 7].filter(index => drawn_wave(tab, index).any(height => height != 0.0))
 }
+
+// Taps the left side of an arm, about halfway down.
+pub fn tap_arm(tab: BrowserTab, index: Int) {
+  tab.point_at(canvas, resting_x(index) - 20.0, 480.0)
+  tab.pointer_down()
+  tab.pointer_up()
+}

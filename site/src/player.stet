@@ -59,11 +59,3 @@ action explain_refusal() {
 }
 
 pub live was_refused = explain_refusal.running and @next_arm is none
-
-// A key that's let go in another window is never reported.
-task lift_keys_on_leaving {
-  loop {
-    await Window.wait_for(["blur"])
-    lift_all_keys()
-  }
-}

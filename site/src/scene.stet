@@ -2,17 +2,38 @@
 import browser
 import ./paint_arms
 import ./paint_body
+import ./paint_hands
 import ./paint_water
 import ./player
 import ./sea
+import ./stage { Point }
+
+// Where the mouse is, while it's over the canvas.
+var mouse: Point? = none
 
 pub view Scene() {
   <canvas
     role="img"
     aria-label="A bigfin squid, with eight long arms that hang from their elbows"
+    class="tool-{sea.tool.name}"
+    on.pointerdown={
+      if event.button == 0 {
+        sea.press(event.id, point_of(event), event.time_stamp / 1000.0)
+      }
+    }
+    on.pointermove={
+      @mouse = if event.touch { none } else { point_of(event) }
+      sea.move(event.id, point_of(event), event.time_stamp / 1000.0)
+    }
+    on.pointerup={sea.lift(event.id)}
+    on.pointercancel={sea.lift(event.id)}
+    on.pointerleave={@mouse = none}
+    on.contextmenu={sea.lift_all()}
     on.mount={await animate(element)}
   ></canvas>
 }
+
+fn point_of(event: PointerEvent) -> Point { Point { x: event.x, y: event.y } }
 
 fn animate(canvas: HTMLCanvasElement) {
   pen = canvas.get_context("2d") else return
@@ -44,4 +65,5 @@ fn paint(pen: CanvasRenderingContext2D, seconds: F64) {
   paint_water.paint(pen, sea.area, seconds)
   paint_arms.paint(pen, sea.area, sea.animal, player.held)
   paint_body.paint(pen, sea.area, seconds)
+  paint_hands.paint(pen, sea.area, sea.animal, sea.hands.values(), @mouse)
 }

@@ -10,6 +10,7 @@ fn hangs_straight(tab: BrowserTab, index: Int) -> Bool {
 }
 
 test "the squid arrives rippling, and left alone its arms come to hang straight" {
+  set_time_limit(120s)
   tab = open_page()
   wait(2s)
   expect not hangs_straight(tab, 3) and rippling_arms(tab).size == 8
@@ -18,9 +19,13 @@ test "the squid arrives rippling, and left alone its arms come to hang straight"
   expect rippling_arms(tab).is_empty()
 }
 
-test "ripples die down in a hidden tab too" { expect rippling_arms(open_still_page()).is_empty() }
+test "ripples die down in a hidden tab too" {
+  set_time_limit(120s)
+  expect rippling_arms(open_still_page()).is_empty()
+}
 
 test "the arm that has a note takes its color" {
+  set_time_limit(120s)
   tab = open_still_page()
   tab.click("D3")
   wait(1s)

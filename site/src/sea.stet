@@ -1,6 +1,7 @@
 // The squid as it is now, and the passing of time.
+import ./hand { Hand, Tool }
 import ./squid { Squid, tick_length }
-import ./stage { Stage }
+import ./stage { Point, Stage }
 import ./touches
 import ./wave
 
@@ -9,6 +10,11 @@ const longest_gap = 3s
 
 pub var animal = just_arrived()
 pub var area = Stage { width: 950.0, height: 800.0 }
+
+pub var tool = Tool.flick
+
+// The fingers that are down, and the mouse while its button is, by their pointers' ids.
+pub var hands = Map<Int, Hand>()
 
 pub live motions = @animal.motions()
 pub live waves = @animal.arms.map(limb => wave.of(limb.outline()))
@@ -31,11 +37,29 @@ fn just_arrived() -> Squid {
 
 pub fn resize(width: F64, height: F64) { @area = Stage { width, height } }
 
+pub fn choose(chosen: Tool) { @tool = chosen }
+
+// A hand keeps the tool that it came down with.
+pub fn press(id: Int, at: Point, seconds: F64) {
+  var pressing = Hand(@tool, at, seconds)
+  pressing.press(edit @animal, @area)
+  @hands[id] = pressing
+}
+
+pub fn move(id: Int, to: Point, seconds: F64) {
+  if edit @hands.get(id) is some(moving) { moving.move(edit @animal, @area, to, seconds) }
+}
+
+pub fn lift(id: Int) { @hands.swap_remove(id) }
+
+pub fn lift_all() { @hands.clear() }
+
 // Moves everything on to the present.
 pub fn catch_up() {
   now = Clock.monotonic()
   if now - @moved_until > longest_gap { @moved_until = now - longest_gap }
   while now - @moved_until >= tick_length {
+    for _, holding in @hands { holding.keep_hold(edit @animal, @area) }
     @animal.tick(1500)
     @moved_until += tick_length
   }

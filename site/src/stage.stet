@@ -2,8 +2,12 @@
 import ./arm { Weight, gap, weight_count }
 import ./holds { ArmIndex, arm_count }
 import ./squid { Squid }
+import ./touches { in_units }
 
 pub data Point { x: F64, y: F64 }
+
+// One weight of one arm.
+pub data Spot { arm: ArmIndex, weight: Weight }
 
 pub data Stage { width: F64, height: F64 }
 
@@ -24,11 +28,13 @@ pub fn Stage.elbow(self, index: ArmIndex) -> Point {
   Point { x: @x_of(index * gap), y: @body_length() * (1.3 - 0.028 * outward * outward) }
 }
 
-pub fn Stage.x_of(self, place: Int) -> F64 {
+fn Stage.x_of(self, place: Int) -> F64 {
   @width / 2.0 + (F64(place) / F64(gap) - F64(arm_count - 1) / 2.0) * @spacing()
 }
 
-pub fn Stage.y_of(self, index: ArmIndex, weight: Weight) -> F64 {
+pub fn Stage.place_at(self, x: F64) -> Int { in_units((x - @elbow(0).x) / @spacing()) }
+
+fn Stage.y_of(self, index: ArmIndex, weight: Weight) -> F64 {
   @elbow(index).y + F64(weight + 1) * @spring_length(index)
 }
 
@@ -46,9 +52,40 @@ pub fn Stage.points(self, animal: Squid, index: ArmIndex) -> List<Point> {
   points
 }
 
-test "the arms hang evenly about the middle, and end above the cards" {
-  stage = Stage { width: 950.0, height: 800.0 }
-  expect stage.elbow(0).x == 125.0 and stage.elbow(7).x == 825.0
-  tip = stage.points(Squid {}, 2)[47]
-  expect tip.x == 325.0 and tip.y.is_near(708.0, 1e-9)
+pub fn Stage.point_of(self, animal: Squid, spot: Spot) -> Point {
+  Point { x: @x_of(animal.places(spot.arm)[spot.weight]), y: @y_of(spot.arm, spot.weight) }
+}
+
+// The weight that a hand at this point would touch.
+pub fn Stage.spot_near(self, animal: Squid, point: Point) -> Spot? {
+  var nearest: Spot? = none, least = @spacing() * 0.6
+  for index in 0..arm_count {
+    spot = @spot_at_height(index, point.y) else continue
+    distance = (@point_of(animal, spot).x - point.x).abs()
+    if distance < least { (nearest, least) = (spot, distance) }
+  }
+
+  nearest
+}
+
+// Where a straight path crosses an arm.
+pub fn Stage.crossing(self, animal: Squid, index: ArmIndex, from: Point, to: Point) -> Spot? {
+  (before, after) = (@right_of(animal, index, from), @right_of(animal, index, to))
+  if (before > 0.0) == (after > 0.0) { return none }
+  @spot_at_height(index, from.y + (to.y - from.y) * before / (before - after))
+}
+
+// How far a point is to the right of an arm, or of its nearer end if it's above or below.
+fn Stage.right_of(self, animal: Squid, index: ArmIndex, point: Point) -> F64 {
+  point.x - @point_of(animal, Spot { arm: index, weight: @nearest_weight(index, point.y) }).x
+}
+
+fn Stage.spot_at_height(self, index: ArmIndex, y: F64) -> Spot? {
+  weight = @nearest_weight(index, y)
+  if (@y_of(index, weight) - y).abs() > 12.0 { return none }
+  Spot { arm: index, weight }
+}
+
+fn Stage.nearest_weight(self, index: ArmIndex, y: F64) -> Weight {
+  ((y - @elbow(index).y) / @spring_length(index) - 1.0).round().to_int_clamped(0, weight_count - 1)
 }

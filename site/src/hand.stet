@@ -1,0 +1,111 @@
+// Turns the path of a finger or a mouse into touches.
+import ./arm { Weight, weight_count }
+import ./holds { ArmIndex, arm_count }
+import ./squid { Squid }
+import ./stage { Point, Spot, Stage }
+import ./touches { Strength }
+
+pub table Tool | label: Str | advice: Str {
+  flick        | "Flick"    | "Tap an arm, or sweep across several. A faster sweep makes bigger ripples."
+  stroke       | "Stroke"   | "Slide along an arm to comb fine, bright ripples into it."
+  pinch        | "Pinch"    | "Hold an arm and bend it. Lead its lower half to a neighbor and they’ll cling."
+  stiffen      | "Stiffen"  | "Rub a rippling arm to make it shiver. That wears off in 25 seconds."
+}
+
+const tap_strength = 0.8
+const softest_sweep = 0.3
+
+// A sweep is as hard as it can be at this many arms a second.
+const fastest_sweep = 16.0
+
+pub type Hand {
+  pub readonly tool: Tool,
+  pub readonly at: Point,
+  // When it was there, in seconds.
+  time: F64,
+  // The weight that it's touching.
+  pub readonly spot: Spot? = none,
+  // A flick pushes an arm ahead of the hand, which mustn't flick it again as it catches up.
+  last_flick: (ArmIndex, Bool)? = none,
+}
+
+// A hand that touches nothing until it moves.
+pub fn Hand.new(tool: Tool, at: Point, time: F64) -> Hand { Hand { tool, at, time } }
+
+// Touches the arm that's nearest, if any is within reach.
+pub fn Hand.press(edit self, edit animal: Squid, area: Stage) {
+  spot = area.spot_near(animal, @at) else return
+  @spot = spot
+  match @tool {
+    :flick => {
+      is_rightward = @at.x <= area.point_of(animal, spot).x
+      @flick(edit animal, spot, is_rightward, tap_strength)
+    }
+    :stroke => {
+      (from, to) = (max(spot.weight - 4, 0), min(spot.weight + 4, weight_count - 1))
+      touches.stroke(edit animal.arms[spot.arm], from, to)
+    }
+    :pinch => {}
+    :stiffen => touches.stiffen(edit animal.arms[spot.arm], spot.weight)
+  }
+}
+
+pub fn Hand.move(edit self, edit animal: Squid, area: Stage, to: Point, time: F64) {
+  match @tool {
+    :flick => @sweep(edit animal, area, to, time)
+    :stroke | :stiffen => @rub(edit animal, area, to)
+    :pinch => {}
+  }
+
+  @at = to
+  @time = time
+}
+
+// Call this before each tick, since a pinch goes on while the hand keeps still.
+pub fn Hand.keep_hold(self, edit animal: Squid, area: Stage) {
+  if @tool == :pinch and @spot is some(spot) {
+    animal.pinch(spot.arm, spot.weight, area.place_at(@at.x))
+  }
+}
+
+// Flicks each arm that lies between the hand and `to`.
+fn Hand.sweep(edit self, edit animal: Squid, area: Stage, to: Point, time: F64) {
+  across = to.x - @at.x
+  speed = across.abs() / area.spacing() / max(time - @time, 0.004)
+  strength = min(softest_sweep + speed / fastest_sweep, 1.0)
+  for index in 0..arm_count {
+    spot = area.crossing(animal, index, @at, to) else continue
+    @flick(edit animal, spot, across > 0.0, strength)
+  }
+}
+
+fn Hand.flick(edit self, edit animal: Squid, spot: Spot, is_rightward: Bool, strength: Strength) {
+  if @last_flick == (spot.arm, is_rightward) { return }
+  @last_flick = (spot.arm, is_rightward)
+  touches.flick(
+    edit animal.arms[spot.arm],
+    spot.weight,
+    if is_rightward { strength } else { -strength },
+  )
+}
+
+// Touches every weight on the way to `to`, however far the hand has jumped.
+fn Hand.rub(edit self, edit animal: Squid, area: Stage, to: Point) {
+  before = @spot
+  @spot = area.spot_near(animal, to)
+  spot = @spot else return
+  from = if before is some(earlier) and earlier.arm == spot.arm {
+    earlier.weight
+  } else {
+    spot.weight
+  }
+
+  edit limb = animal.arms[spot.arm]
+  if @tool == :stroke {
+    touches.stroke(edit limb, from, spot.weight)
+  } else {
+    for weight in min(from, spot.weight)..=max(from, spot.weight) {
+      touches.stiffen(edit limb, weight)
+    }
+  }
+}
