@@ -1,3 +1,4 @@
+import widgets/tooltips
 import ./cards { Cards }
 import ./keyboard { Keyboard }
 import ./keys
@@ -26,6 +27,7 @@ view Page() {
       <Keyboard/>
       <Toolbox/>
     </div>
+    <tooltips.Tooltips/>
   </main>
 }
 

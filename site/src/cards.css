@@ -28,11 +28,12 @@ li.held { color: hsl(var(--hue) 95% 74%) }
   text-align: center;
 }
 
+.face:hover { border-color: var(--line) }
 .next .face { border: 1px dashed var(--dim) }
 .held .face { border-color: hsl(var(--hue) 80% 60% / 0.55); background: hsl(var(--hue) 80% 50% / 0.12) }
 
-svg { width: 100%; height: 100%; opacity: 0.5 }
-.held svg { opacity: 1 }
+.face svg { width: 100%; height: 100%; opacity: 0.5 }
+.held .face svg { opacity: 1 }
 
 polyline {
   fill: none;
@@ -45,6 +46,27 @@ polyline {
 .owner { font-size: 12px; line-height: 16px; white-space: nowrap }
 .held .owner { font-weight: 700 }
 small { font-size: 10px; font-weight: 400; color: var(--dim) }
+
+.cling {
+  position: absolute;
+  z-index: 1;
+  top: -14px;
+  right: -12px;
+  display: grid;
+  place-content: center;
+  width: 24px;
+  height: 24px;
+  min-height: 0;
+  padding: 0;
+  border: 1px solid var(--line);
+  border-radius: 50%;
+  background: #07111c;
+  color: #71889b;
+  font-size: 12px;
+}
+
+.cling:hover { border-color: var(--dim); color: var(--ink) }
+.cling.clinging { border-color: #ffe296; background: #ffe296; color: #2a1c00; box-shadow: 0 0 12px rgb(255 200 110 / 0.6) }
 
 @container (width < 720px) or (height < 500px) {
   small { display: none }

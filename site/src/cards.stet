@@ -1,8 +1,10 @@
 // A card below each arm, which shows its note and one cycle of its wave.
+import icons { Icon }
 import ./holds { ArmIndex, arm_count }
-import ./notes
+import ./notes { Note }
 import ./player
 import ./sea
+import ./squid { Pair }
 import ./wave { Wave, steps_in_cycle }
 
 pub view Cards() {
@@ -11,29 +13,54 @@ pub view Cards() {
   </ol>
 }
 
+// Its buttons do without a pointer what a hand does on the canvas.
 view Card(index: ArmIndex) {
   live owner = player.held.owners[index]
+  live is_next = player.next_arm == some(index)
 
   <li
     class.held={@owner is not none}
-    class.next={player.next_arm == some(index)}
+    class.next={@is_next}
     style.--hue={@owner.map(note => notes.hue(note)) else 0}
   >
-    <div class="face">
+    <button
+      class="plain face"
+      aria-label="{sea.tool.label} arm {index + 1}"
+      aria-describedby="owner-{index}"
+      on.click={sea.use_tool_on(index)}
+    >
       <svg viewBox="0 -24 {steps_in_cycle} 48" preserveAspectRatio="none" aria-hidden="true">
         <polyline points={points_of(sea.waves[index])}/>
       </svg>
-      if @owner is some(note) {
-        <span class="owner">
-          {notes.name(note)} <small>" {notes.frequency(note).to_fixed(0)} Hz"</small>
-        </span>
-      } else {
-        <span class="owner">
-          if player.next_arm == some(index) { "next" } else { "free" }
-        </span>
-      }
-    </div>
+      <span class="owner" id="owner-{index}">
+        match @owner {
+          some(note) => <Pitch note={note}/>
+          none => if @is_next { "next" } else { "free" }
+        }
+      </span>
+    </button>
+    if Pair.of(index) is some(pair) { <ClingButton pair={pair}/> }
   </li>
+}
+
+view Pitch(note: Note) {
+  {notes.name(note)}
+  <small>" {notes.frequency(note).to_fixed(0)} Hz"</small>
+}
+
+view ClingButton(pair: Pair) {
+  live is_clinging = sea.animal.is_clinging(pair)
+  live label = "{if @is_clinging { "Tug apart" } else { "Join" }} arms {pair + 1} and {pair + 2}"
+
+  <button
+    class="plain cling"
+    class.clinging={@is_clinging}
+    aria-label={@label}
+    data-tip={@label}
+    on.click={sea.toggle_cling(pair)}
+  >
+    <Icon name={icons.link_2}/>
+  </button>
 }
 
 fn points_of(levels: Wave) -> Text {

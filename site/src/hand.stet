@@ -1,5 +1,5 @@
 // Turns the path of a finger or a mouse into touches.
-import ./arm { Weight, weight_count }
+import ./arm { Arm, Weight, gap, weight_count }
 import ./holds { ArmIndex, arm_count }
 import ./squid { Squid }
 import ./stage { Point, Spot, Stage }
@@ -17,6 +17,16 @@ const softest_sweep = 0.3
 
 // A sweep is as hard as it can be at this many arms a second.
 const fastest_sweep = 16.0
+
+// A whole gesture in one step, for someone who presses a button and so traces no path.
+pub fn Tool.use_on(self, edit limb: Arm, at: Weight) {
+  match self {
+    :flick => touches.flick(edit limb, at, tap_strength)
+    :stroke => touches.stroke(edit limb, 0, weight_count - 1)
+    :pinch => touches.pinch(edit limb, at, gap / 2)
+    :stiffen => touches.stiffen(edit limb, at)
+  }
+}
 
 pub type Hand {
   pub readonly tool: Tool,

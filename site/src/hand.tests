@@ -71,5 +71,5 @@ test "a pinch keeps its weight under a hand that has stopped" {
     animal.tick(1500)
   }
 
-  expect (animal.arms[3].outline()[20] - gap / 2).abs() < gap / 50
+  expect (animal.places(3)[20] - gap * 7 / 2).abs() < gap / 50
 }

@@ -1,6 +1,7 @@
 // The squid as it is now, and the passing of time.
 import ./hand { Hand, Tool }
-import ./squid { Squid, tick_length }
+import ./holds { ArmIndex }
+import ./squid { Pair, Squid, tick_length }
 import ./stage { Point, Stage }
 import ./touches
 import ./wave
@@ -53,6 +54,15 @@ pub fn move(id: Int, to: Point, seconds: F64) {
 pub fn lift(id: Int) { @hands.swap_remove(id) }
 
 pub fn lift_all() { @hands.clear() }
+
+// Each place on an arm gives a different tone, so this doesn't always touch the same one.
+pub fn use_tool_on(index: ArmIndex) {
+  @tool.use_on(edit @animal.arms[index], 12 + Random.below(24))
+}
+
+pub fn toggle_cling(pair: Pair) {
+  if @animal.is_clinging(pair) { @animal.tug(pair) } else { @animal.join(pair) }
+}
 
 // Moves everything on to the present.
 pub fn catch_up() {

@@ -23,6 +23,9 @@ const tug_distance = gap * 2 / 5
 // Arms that were tugged apart swing back, and this keeps them from clinging again when they do.
 const shy_ticks = 800
 
+// About how long an elbow takes to turn, or to turn back.
+const elbow_ticks = 70
+
 pub type Contact = apart | clinging(Sucker) | shy(ticks: Int)
 
 pub data Squid {
@@ -97,7 +100,7 @@ fn trade_ripples(edit arms: [Arm; arm_count], contacts: [Contact; pair_count]) {
 // Each elbow relaxes a little, and then turns as far as it must to keep clinging arms together.
 fn Squid.next_leans(self) -> [Int; arm_count] {
   var moved = copy self
-  for edit lean in moved.leans { lean = springs.fade(lean, 70) }
+  for edit lean in moved.leans { lean = springs.fade(lean, elbow_ticks) }
 
   // The arms from `first` to `pair` are already joined, so they turn as one.
   var first = 0
@@ -153,6 +156,12 @@ pub fn Squid.pinch(edit self, index: ArmIndex, at: Weight, target: Int) {
   }
 
   touches.pinch(edit @arms[index], at, pull.clamp(-gap, gap) / ticks_to_arrive)
+
+  // The elbow gives way until it does half of the reaching. Otherwise the arm would swing so far
+  // when it's let go that it caught the arm on its other side. A pinch near the elbow gets less
+  // help, or the tip would be flung across the stage.
+  lever = max(at + 1, weight_count / 2)
+  @leans[index] += @arms[index].outline()[at] * weight_count / lever / elbow_ticks
 }
 
 // Separates two clinging arms. Each gets a ripple as the suckers let go.

@@ -40,6 +40,20 @@ test "an arm that's led to its neighbor clings where they touch" {
   expect with_pair_2_clinging().contacts[2] is :clinging(28..=30)
 }
 
+test "two arms that were led together catch no third as they swing back" {
+  at = each(22, 30, 38, 46)
+  var squid = Squid {}
+  lead(edit squid, 2, at, 3.1, 100)
+  run(edit squid, 3000)
+  expect clinging_pairs(squid) == [2]
+}
+
+test "a pinch beside the elbow doesn't fling the tip" {
+  var squid = Squid {}
+  lead(edit squid, 0, 0, -3.0, 1000)
+  expect squid.places(0)[47] > -gap
+}
+
 test "the tops of two arms have no suckers" {
   var squid = Squid {}
   for _ in 0..10 { squid.pinch(2, 9, gap * 4) }

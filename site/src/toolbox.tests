@@ -55,7 +55,11 @@ test "two fingers pinch two arms at once, until the touch is interrupted" {
   // Choosing another tool doesn't open a hand that's already down.
   tab.press("1")
   wait(40s)
-  expect rippling_arms(tab) == [1, 5] and swing(tab, 1) > 9.0 and swing(tab, 5) > 9.0
+  expect rippling_arms(tab) == [1, 5]
+
+  // Half of the 25 pixels is a bend, whose corner is 0.0675 gaps off the line. That's a level of
+  // 0.35.
+  for index in [1, 5] { expect swing(tab, index).is_near(0.35 * 22.0, 1.0) }
   tab.cancel_touch()
   wait(40s)
   expect swing(tab, 1) < 3.0 and swing(tab, 5) < 3.0

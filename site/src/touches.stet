@@ -43,7 +43,7 @@ pub fn pinch(edit limb: Arm, at: Weight, amount: Int) {
   claim energy(limb) <= most_motion
 
   offset = limb.outline()[at]
-  reach = max(offset.abs(), min((at + 1) * gap / 9, gap * 3 / 2))
+  reach = max(offset.abs(), min((at + 1) * gap / 9, gap))
   moved = (offset + amount).clamp(-reach, reach) - offset
 
   // The weights nearby come part of the way, which leaves a corner and not a spike.

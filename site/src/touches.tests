@@ -40,12 +40,12 @@ test "a stroke's ripples are finer toward the tip" {
   expect crossings(outline[..24]) == 5 and crossings(outline[23..]) == 8
 }
 
-test "a pinch moves its weight by what's asked, up to a gap and a half" {
+test "a pinch moves its weight by what's asked, up to a gap" {
   var limb = Arm {}
   pinch(edit limb, 30, gap / 2)
   expect limb.outline()[30] == gap / 2
   pinch(edit limb, 30, gap * 9)
-  expect limb.outline()[30] == gap * 3 / 2
+  expect limb.outline()[30] == gap
 }
 
 test "stiffening tightens the springs nearby, and keeps the outline" {
