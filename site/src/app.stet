@@ -1,5 +1,6 @@
 import widgets/tooltips
 import ./cards { Cards }
+import ./hint { Hint }
 import ./keyboard { Keyboard }
 import ./keys
 import ./player
@@ -17,6 +18,7 @@ view Page() {
     <div class="stage">
       <Scene/>
       <Cards/>
+      <Hint/>
     </div>
     <div class="controls">
       if speaker.has_failed {

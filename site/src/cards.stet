@@ -27,7 +27,7 @@ view Card(index: ArmIndex) {
       class="plain face"
       aria-label="{sea.tool.label} arm {index + 1}"
       aria-describedby="owner-{index}"
-      on.click={sea.use_tool_on(index)}
+      on.click={sea.use_on(index, sea.tool)}
     >
       <svg viewBox="0 -24 {steps_in_cycle} 48" preserveAspectRatio="none" aria-hidden="true">
         <polyline points={points_of(sea.waves[index])}/>

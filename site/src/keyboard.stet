@@ -1,5 +1,6 @@
 // The piano on the screen.
 import icons { Icon }
+import ./chords { Chord }
 import ./keys { Key }
 import ./notes
 import ./player
@@ -35,6 +36,9 @@ pub view Keyboard() {
       "A click keeps a note on. A letter holds it while it’s down, or keeps it on with Shift. Z and X change the octave."
     </p>
     <div class="chords">
+      for chord in Chord.all {
+        <button class="small" on.click={player.play_chord(chord)}>{chord.label}</button>
+      }
       <button
         class="small"
         aria-keyshortcuts="Escape"

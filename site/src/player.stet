@@ -1,4 +1,5 @@
 // The notes that are being held, and what's holding them.
+import ./chords { Chord }
 import ./holds { Holds }
 import ./keys { Octave }
 import ./notes { Note }
@@ -13,6 +14,7 @@ var typed = Map<Text, Note>()
 
 pub live next_arm = @held.next_arm(sea.motions)
 pub live is_holding = @held.owners.any(owner => owner is not none)
+pub live was_refused = explain_refusal.running and @next_arm is none
 
 // Holds a note until it's toggled again.
 pub fn toggle(note: Note) {
@@ -38,6 +40,15 @@ pub fn release_all() {
   @typed = Map()
 }
 
+// Holds just this chord's notes, and flicks their arms so that it's heard at once.
+pub fn play_chord(chord: Chord) {
+  release_all()
+  for note in chord.notes(@octave) { _ = hold(note) }
+  for index, owner in @held.owners {
+    if owner is not none { sea.use_on(index, :flick) }
+  }
+}
+
 pub fn shift_octave(by: Int) { @octave = Octave.of(@octave + by) else return }
 
 fn hold(note: Note) -> Bool {
@@ -57,5 +68,3 @@ action explain_refusal() {
 
   await sleep(4s)
 }
-
-pub live was_refused = explain_refusal.running and @next_arm is none

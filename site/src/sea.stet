@@ -13,6 +13,7 @@ pub var animal = just_arrived()
 pub var area = Stage { width: 950.0, height: 800.0 }
 
 pub var tool = Tool.flick
+pub var has_been_touched = false
 
 // The fingers that are down, and the mouse while its button is, by their pointers' ids.
 pub var hands = Map<Int, Hand>()
@@ -45,6 +46,7 @@ pub fn press(id: Int, at: Point, seconds: F64) {
   var pressing = Hand(@tool, at, seconds)
   pressing.press(edit @animal, @area)
   @hands[id] = pressing
+  @has_been_touched = true
 }
 
 pub fn move(id: Int, to: Point, seconds: F64) {
@@ -56,8 +58,8 @@ pub fn lift(id: Int) { @hands.swap_remove(id) }
 pub fn lift_all() { @hands.clear() }
 
 // Each place on an arm gives a different tone, so this doesn't always touch the same one.
-pub fn use_tool_on(index: ArmIndex) {
-  @tool.use_on(edit @animal.arms[index], 12 + Random.below(24))
+pub fn use_on(index: ArmIndex, used: Tool) {
+  used.use_on(edit @animal.arms[index], 12 + Random.below(24))
 }
 
 pub fn toggle_cling(pair: Pair) {
