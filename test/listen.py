@@ -12,6 +12,11 @@ AudioNode.prototype.connect = function (target, ...rest) {
   }
   return connect.call(this, target, ...rest)
 }
+window.slide = (words, value) => {
+  const { control } = [...document.querySelectorAll("label")].find(it => it.innerText.includes(words))
+  control.value = value
+  control.dispatchEvent(new Event("input", { bubbles: true }))
+}
 window.peak = () => {
   if (!window.ear) return 0
   const samples = new Float32Array(ear.fftSize)
@@ -87,9 +92,12 @@ def listen(browser, address):
     browser.key("keyUp", "h")
     browser.wait_until("peak() < 1e-5", "it falls silent when the key comes up")
 
+    browser.ask("slide('Volume', 100), slide('Echo', 100)")
     for letter in "asdfghjk":
         browser.key("keyDown", letter)
     browser.wait_until("0.1 < peak() && peak() < 1", "eight notes sound without clipping")
+    browser.ask("slide('Volume', 0)")
+    browser.wait_until("peak() < 1e-5", "the volume slider silences them")
 
 
 class QuietHandler(http.server.SimpleHTTPRequestHandler):

@@ -8,6 +8,7 @@ import ./scene { Scene }
 import ./sea
 import ./speaker
 import ./toolbox { Toolbox }
+import ./water { Water }
 
 view Page() {
   <main class="dark" on.keydown={press(event)} on.keyup={player.key_up(event.code)}>
@@ -28,6 +29,7 @@ view Page() {
       }
       <Keyboard/>
       <Toolbox/>
+      <Water/>
     </div>
     <tooltips.Tooltips/>
   </main>

@@ -13,9 +13,11 @@ pub fn open_page() -> BrowserTab {
 // Opens the page, and waits for the ripples that the squid arrives with to die.
 pub fn open_still_page() -> BrowserTab {
   tab = open_page()
+  tab.type("Ripples last", "400")
   tab.hide()
-  wait(90s)
+  wait(35s)
   tab.show()
+  tab.type("Ripples last", "1500")
   tab
 }
 

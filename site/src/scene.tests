@@ -14,7 +14,8 @@ test "the squid arrives rippling, and left alone its arms come to hang straight"
   tab = open_page()
   wait(2s)
   expect not hangs_straight(tab, 3) and rippling_arms(tab).size == 8
-  wait(90s)
+  tab.set_frame_rate(1)
+  wait(120s)
   for index in 0..8 { expect hangs_straight(tab, index) }
   expect rippling_arms(tab).is_empty()
 }

@@ -4,6 +4,7 @@ import ./holds { ArmIndex }
 import ./squid { Pair, Squid, tick_length }
 import ./stage { Point, Stage }
 import ./touches
+import ./water
 import ./wave
 
 // After a longer gap than this, such as a laptop's sleep, the squid carries on from where it was.
@@ -32,7 +33,7 @@ fn just_arrived() -> Squid {
   }
 
   touches.stroke(edit arrived.arms[5], 4, 24)
-  for _ in 0..40 { arrived.tick(1500) }
+  for _ in 0..40 { arrived.tick(water.Settings {}.linger) }
 
   arrived
 }
@@ -72,7 +73,7 @@ pub fn catch_up() {
   if now - @moved_until > longest_gap { @moved_until = now - longest_gap }
   while now - @moved_until >= tick_length {
     for _, holding in @hands { holding.keep_hold(edit @animal, @area) }
-    @animal.tick(1500)
+    @animal.tick(water.settings.linger)
     @moved_until += tick_length
   }
 }

@@ -6,11 +6,16 @@ import ./holds { arm_count }
 import ./player
 import ./sea
 import ./synth { Synth, Tone }
+import ./water
 
 const echo_seconds = 4.0
 
 // A browser allows sound only after a click or a key press, so this is made at the first of those.
 var audio: AudioContext? = none
+
+data Faders { echo: GainNode, volume: GainNode }
+
+var faders: Faders? = none
 
 pub var has_failed = false
 
@@ -46,7 +51,7 @@ task play {
     return
   }
 
-  connect(node, context)
+  @faders = connect(node, context)
   loop {
     // This doesn't rely on frames, since a hidden tab has none and is still heard.
     sea.catch_up()
@@ -68,12 +73,12 @@ fn held_tones() -> List<Tone> {
 }
 
 // Sends the synth to the loudspeakers, both directly and by an echo.
-fn connect(source: AudioNode, context: AudioContext) {
+fn connect(source: AudioNode, context: AudioContext) -> Faders {
   // Fine ripples are much smaller than slow swings, so they need some help to be heard.
   bright = BiquadFilterNode(context, type: :highshelf, frequency: 900, gain: 6)
   echo = ConvolverNode(context, buffer: cavern(context.sample_rate))
-  echo_level = GainNode(context, gain: 0.5)
-  volume = GainNode(context, gain: 1.5)
+  echo_level = GainNode(context, gain: 0)
+  volume = GainNode(context, gain: 0)
   limiter = DynamicsCompressorNode(context, threshold: -6, knee: 4, ratio: 20, attack: 0.002)
 
   source.connect(bright)
@@ -83,6 +88,19 @@ fn connect(source: AudioNode, context: AudioContext) {
   echo_level.connect(volume)
   volume.connect(limiter)
   limiter.connect(context.destination)
+  Faders { echo: echo_level, volume }
+}
+
+task follow_settings {
+  run while @faders is not none
+  restart on water.settings
+
+  Faders { echo, volume } = @faders else return
+  now = volume.context.current_time
+  echo.gain.set_target_at_time(F64(water.settings.echo) / 70.0, now, 0.03)
+
+  // Squaring makes each part of the slider sound like a similar step.
+  volume.gain.set_target_at_time((F64(water.settings.volume) / 55.0).powi(2), now, 0.03)
 }
 
 // How a vast, dark space answers a click, which is with noise that dulls as it fades.
