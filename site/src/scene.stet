@@ -2,6 +2,7 @@
 import browser
 import ./paint_arms
 import ./paint_body
+import ./paint_fish
 import ./paint_hands
 import ./paint_water
 import ./player
@@ -65,5 +66,6 @@ fn paint(pen: CanvasRenderingContext2D, seconds: F64) {
   paint_water.paint(pen, sea.area, seconds)
   paint_arms.paint(pen, sea.area, sea.animal, player.held)
   paint_body.paint(pen, sea.area, seconds)
+  for swimmer in sea.shoal { paint_fish.paint(pen, sea.area, swimmer) }
   paint_hands.paint(pen, sea.area, sea.animal, sea.hands.values(), @mouse)
 }

@@ -1,4 +1,5 @@
 // The squid as it is now, and the passing of time.
+import ./fish { Fish }
 import ./hand { Hand, Tool }
 import ./holds { ArmIndex }
 import ./squid { Pair, Squid, tick_length }
@@ -18,6 +19,9 @@ pub var has_been_touched = false
 
 // The fingers that are down, and the mouse while its button is, by their pointers' ids.
 pub var hands = Map<Int, Hand>()
+
+pub var are_fish_welcome = false
+pub var shoal = List<Fish>()
 
 pub live motions = @animal.motions()
 pub live waves = @animal.arms.map(limb => wave.of(limb.outline()))
@@ -67,15 +71,37 @@ pub fn toggle_cling(pair: Pair) {
   if @animal.is_clinging(pair) { @animal.tug(pair) } else { @animal.join(pair) }
 }
 
+pub fn welcome_fish(are_welcome: Bool) { @are_fish_welcome = are_welcome }
+
+task send_fish {
+  run while @are_fish_welcome
+
+  loop {
+    // Without this, a quick hand on the switch could fill the sea.
+    if @shoal.size < 3 {
+      @shoal.push(Fish(Random.below(2) == 0, F64(42 + Random.below(30)) / 100.0))
+    }
+
+    await sleep(5s + 1s * Random.below(6))
+  }
+}
+
 // Moves everything on to the present.
 pub fn catch_up() {
   now = Clock.monotonic()
   if now - @moved_until > longest_gap { @moved_until = now - longest_gap }
   while now - @moved_until >= tick_length {
-    for _, holding in @hands { holding.keep_hold(edit @animal, @area) }
-    @animal.tick(water.settings.linger)
+    tick()
     @moved_until += tick_length
   }
+}
+
+fn tick() {
+  for _, holding in @hands { holding.keep_hold(edit @animal, @area) }
+  for edit swimmer in @shoal { swimmer.tick(edit @animal, @area) }
+
+  @shoal.retain(swimmer => swimmer.progress() < 1.0)
+  @animal.tick(water.settings.linger)
 }
 
 // A hidden tab gets no frames, and its ripples still have to die down.

@@ -27,5 +27,14 @@ pub view Toolbox() {
       }
     </div>
     <p class="aside advice">{sea.tool.advice}</p>
+    <label>
+      <input
+        type="checkbox"
+        role="switch"
+        checked={sea.are_fish_welcome}
+        on.change={sea.welcome_fish(checked)}
+      />
+      "Let lanternfish brush the arms"
+    </label>
   </section>
 }

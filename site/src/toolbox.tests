@@ -72,3 +72,15 @@ test "a mouse that only passes over the arms leaves them alone" {
   tab.point_at(canvas, resting_x(7), 480.0)
   expect rippling_arms(tab) == [0]
 }
+
+test "lanternfish keep the arms rippling for as long as they're welcome" {
+  set_time_limit(120s)
+  tab = open_still_page()
+  tab.type("Ripples last", "400")
+  tab.click("Let lanternfish brush the arms")
+  wait(45s)
+  expect rippling_arms(tab).size == 8
+  tab.click("Let lanternfish brush the arms")
+  wait(45s)
+  expect rippling_arms(tab).is_empty()
+}
