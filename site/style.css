@@ -16,7 +16,7 @@ body { background: none }
 
 main {
   display: grid;
-  grid-template: "title stage" auto "controls stage" 1fr / 25rem minmax(0, 1fr);
+  grid-template: "title stage" auto "hint stage" auto "controls stage" 1fr / 25rem minmax(0, 1fr);
   min-height: 100dvh;
   color: var(--ink);
   background:
@@ -53,6 +53,26 @@ main > header p { margin: 0.6rem 0 0; color: var(--dim) }
 .controls section > header { display: flex; align-items: center; gap: 0.2rem; min-height: 1.75rem }
 .controls h2 { flex: 1; margin: 0; font-size: 1.15rem; font-weight: 400 }
 .aside { margin: 0; font-size: 0.78rem; line-height: 1.4; color: var(--dim) }
+
+/* A narrow window has the same parts, closer together. */
+@media (width < 62rem) {
+  main { grid-template-columns: min(22rem, 46vw) minmax(0, 1fr) }
+  main > header { padding: 0.7rem 1rem 0 }
+  main > header p { margin-top: 0.2rem; font-size: 0.8rem; line-height: 1.3 }
+  h1 { font-size: 1.5rem }
+  .controls { gap: 0.6rem; padding: 0 1rem 1.5rem }
+}
+
+/* An upright phone has the arms above the piano, with both in view. */
+@media (width < 62rem) and (aspect-ratio < 5 / 4) {
+  main {
+    grid-template: "title" auto "hint" auto "stage" auto "controls" 1fr / minmax(0, 1fr);
+    background: radial-gradient(90% 30rem at 50% 6rem, #0f3550, transparent), linear-gradient(#061624, #02060d);
+  }
+
+  .stage { position: relative; height: max(54svh, 100svh - 27rem) }
+  .controls { width: min(100%, 40rem); margin-inline: auto }
+}
 
 @media (hover: none) {
   .keys-only { display: none !important }

@@ -16,10 +16,10 @@ view Page() {
       <h1>"The Squid’s Long Arms"</h1>
       <p>"Each note that you hold takes an arm, and the arm’s shape is its sound wave."</p>
     </header>
+    <Hint/>
     <div class="stage">
       <Scene/>
       <Cards/>
-      <Hint/>
     </div>
     <div class="controls">
       if speaker.has_failed {

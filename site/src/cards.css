@@ -70,5 +70,6 @@ small { font-size: 10px; font-weight: 400; color: var(--dim) }
 
 @container (width < 720px) or (height < 500px) {
   small { display: none }
+  .cling { top: -17px; border-color: transparent; background: none }
   .face { padding-inline: 1px; border-radius: 7px }
 }

@@ -18,11 +18,12 @@ pub fn paint(pen: CanvasRenderingContext2D, area: Stage, seconds: F64) {
 }
 
 fn paint_halo(pen: CanvasRenderingContext2D) {
-  halo = pen.create_radial_gradient(0, -50, 5, 0, -50, 95)
-  halo.add_color_stop(0, "rgb(255 140 130 / 0.16)")
+  // It has faded by the top of the canvas, whose edge would otherwise show.
+  halo = pen.create_radial_gradient(0, -50, 5, 0, -14, 90)
+  halo.add_color_stop(0, "rgb(255 140 130 / 0.2)")
   halo.add_color_stop(1, "rgb(255 140 130 / 0)")
   pen.fill_style = halo
-  pen.fill_rect(-95, -145, 190, 190)
+  pen.fill_rect(-90, -104, 180, 180)
 }
 
 // A point on a fin's edge, from 0 at the tail to 1 where it meets the mantle. A wave runs along it.

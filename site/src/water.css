@@ -1,2 +1,3 @@
-.slider { grid-template-columns: 6rem minmax(0, 1fr); align-items: center; font-weight: 400 }
-input { width: 100%; min-height: 0; height: 1.5rem; accent-color: var(--glow) }
+.slider { display: flex; align-items: center; font-weight: 400 }
+span { flex: 0 0 6rem }
+input { flex: 1; min-width: 0; min-height: 0; height: 1.5rem }

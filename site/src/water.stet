@@ -36,7 +36,7 @@ view Slider(
   on.slide: Int,
 ) {
   <label class="slider">
-    {label}
+    <span>{label}</span>
     <input
       type="range"
       min={least}
