@@ -1,5 +1,5 @@
 import test_tabs { css, open_blank_tab, wait }
-import ./helpers { canvas, held_notes, open_page }
+import ./helpers { canvas, held_notes, open_page, open_still_page, rippling_arms }
 
 with test_tabs
 
@@ -18,17 +18,17 @@ test "the arms, the piano and the hint fit the window together" {
 test "each card is below the arm that a tap there flicks" {
   set_time_limit(120s)
   (width, height) = each((360, 740), (1920, 900))
-  index = each(0, 7)
-  tab = open_page()
+  tab = open_still_page()
   tab.resize(width, height)
   wait(1s)
-  (stage, card) = (tab.bounding_box(canvas), tab.bounding_box("Flick arm {index + 1}"))
-  for _ in 0..3 {
-    tab.finger_down(canvas, card.x + card.width * 0.1 - stage.x, stage.height * 0.55)
+  stage = tab.bounding_box(canvas)
+  for (label, across) in [("Flick arm 2", 0.05), ("Flick arm 7", 0.95)] {
+    card = tab.bounding_box(label)
+    tab.finger_down(canvas, card.x + card.width * across - stage.x, stage.height * 0.55)
     tab.finger_up()
   }
 
-  expect helpers.owners(tab)[index] == "next"
+  expect rippling_arms(tab) == [1, 6]
 }
 
 test "a phone can be played by touch alone" {

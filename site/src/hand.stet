@@ -13,7 +13,7 @@ pub table Tool | label: Str | advice: Str {
 }
 
 const tap_strength = 0.8
-const softest_sweep = 0.3
+const softest_sweep = 0.45
 
 // A sweep is as hard as it can be at this many arms a second.
 const fastest_sweep = 16.0

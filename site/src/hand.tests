@@ -44,8 +44,8 @@ test "one long sweep flicks every arm that it crosses" {
 
 test "a faster sweep flicks harder" {
   path = [(30.0, 455.0), (130.0, 455.0)]
-  expect gesture(:flick, path, seconds: 0.05).motions()[0]
-    > 7 * gesture(:flick, path, seconds: 1.0).motions()[0]
+  expect gesture(:flick, path, seconds: 0.05) == flicked(0, 23, 1.0)
+  expect gesture(:flick, path, seconds: 1.0) == flicked(0, 23, 0.45 + 1.0 / 16.0)
 }
 
 test "a hand doesn't flick an arm twice as it catches up with it" {

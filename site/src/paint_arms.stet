@@ -95,8 +95,8 @@ fn paint_glow(
   loudness: F64,
 ) {
   trace(pen, elbow, points)
-  pen.stroke_style = "hsl({hue} 100% 60% / {0.015 + 0.07 * loudness})"
-  for width in [10.0, 7.0, 4.5, 2.8, 1.8] {
+  pen.stroke_style = "hsl({hue} 100% 60% / {0.02 + 0.08 * loudness})"
+  for width in [7.5, 5.6, 4.1, 3.0, 2.1, 1.4] {
     pen.line_width = girth(area) * width
     pen.stroke()
   }

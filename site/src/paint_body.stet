@@ -99,12 +99,12 @@ fn paint_freckles(pen: CanvasRenderingContext2D, seconds: F64) {
 fn paint_head(pen: CanvasRenderingContext2D) {
   pen.fill_style = flesh(pen)
   pen.begin_path()
-  pen.ellipse(0, -7, 8.5, 10.5, 0, 0, tau)
+  pen.ellipse(0, -7.5, 8.5, 12, 0, 0, tau)
   pen.fill()
   for side in [-1.0, 1.0] {
-    paint_disc(pen, side * 7.4, -9.0, 4.0, "#f6d3c6")
-    paint_disc(pen, side * 7.8, -8.8, 3.0, "#0a1020")
-    paint_disc(pen, side * 7.8 - 0.9, -10.0, 0.8, "#d8f4ff")
+    paint_disc(pen, side * 6.9, -9.0, 3.9, "#b5596a")
+    paint_disc(pen, side * 7.3, -8.9, 3.1, "#0a1020")
+    paint_disc(pen, side * 7.3 - 0.9, -10.0, 0.7, "#9fdcf0")
   }
 }
 

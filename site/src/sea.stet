@@ -32,12 +32,12 @@ var moved_until = Clock.monotonic()
 // The squid has just swum into view, so the first note has a ripple to play.
 fn just_arrived() -> Squid {
   var arrived = Squid {}
-  for index, strength in [0.3, -0.5, 0.4, 0.75, -0.35, 0.6, -0.45, 0.25] {
+  for index, strength in [0.5, 0.8, 0.6, 1.0, 0.7, 0.9, 0.65, 0.55] {
     touches.flick(edit arrived.arms[index], 8 + index * 13 % 31, strength)
   }
 
   touches.stroke(edit arrived.arms[5], 4, 24)
-  for _ in 0..40 { arrived.tick(water.Settings {}.linger) }
+  for _ in 0..60 { arrived.tick(water.Settings {}.linger) }
 
   arrived
 }

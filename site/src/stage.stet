@@ -58,7 +58,7 @@ pub fn Stage.point_of(self, animal: Squid, spot: Spot) -> Point {
 
 // The weight that a hand at this point would touch.
 pub fn Stage.spot_near(self, animal: Squid, point: Point) -> Spot? {
-  var nearest: Spot? = none, least = @spacing() * 0.6
+  var nearest: Spot? = none, least = @spacing() * 0.9
   for index in 0..arm_count {
     spot = @spot_at_height(index, point.y) else continue
     distance = (@point_of(animal, spot).x - point.x).abs()

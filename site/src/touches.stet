@@ -16,9 +16,9 @@ pub fn flick(edit limb: Arm, at: Weight, strength: Strength) {
 
   for weight in 0..weight_count {
     distance = weight - at
-    kick = bell(distance, 3) - 0.2 * bell(distance, 12)
-    limb.speeds[weight] += in_units(0.22 * strength * kick)
-    shift(edit limb, weight, in_units(0.2 * strength * bell(distance, 5)))
+    kick = bell(distance, 3) - 0.15 * bell(distance, 12)
+    limb.speeds[weight] += in_units(0.25 * strength * kick)
+    shift(edit limb, weight, in_units(0.3 * strength * bell(distance, 6)))
   }
 
   restrain(edit limb)
@@ -32,7 +32,7 @@ pub fn stroke(edit limb: Arm, from: Weight, to: Weight) {
   for weight in min(from, to)..max(from, to) {
     depth = F64(weight) / F64(weight_count)
     turns = 4.0 * depth + 3.0 * depth * depth
-    shift(edit limb, weight, in_units(0.085 * (tau * turns).sin()))
+    shift(edit limb, weight, in_units(0.11 * (tau * turns).sin()))
   }
 
   restrain(edit limb)

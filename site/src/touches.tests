@@ -1,7 +1,7 @@
 test "a flick pushes the arm the way that it went, and only nearby" {
   var limb = Arm {}
   flick(edit limb, 20, -1.0)
-  expect limb.outline()[20] == -gap / 5 and limb.speeds[20] < 0
+  expect limb.outline()[20] == -gap * 3 / 10 and limb.speeds[20] < 0
   expect limb.outline()[10] == 0 and limb.outline()[30] == 0
 }
 
