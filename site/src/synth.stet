@@ -31,7 +31,7 @@ data Voice {
   // How much of the way it has gone from one wave to the other.
   glide: Share = 0.0,
   volume: Share = 0.0,
-  pan: F64 = 0.5,
+  pan: F64,
   is_held: Bool = true,
 }
 
@@ -46,13 +46,13 @@ pub fn Synth.play(edit self, tones: [Tone]) {
   for edit voice in @voices { voice.is_held = false }
 
   for tone in tones {
-    if not @voices.any(voice => voice.note == tone.note) {
+    if not @voices.any(voice => voice.plays(tone)) {
       stride = stride_of(tone.note, @sample_rate)
       @voices.push(Voice { note: tone.note, stride, pan: tone.pan })
     }
 
     for edit voice in @voices {
-      if voice.note == tone.note { voice.follow(tone.wave) }
+      if voice.plays(tone) { voice.follow(tone.wave) }
     }
   }
 }
@@ -67,6 +67,9 @@ pub fn Synth.fill(edit self, edit block: [F32]) {
 fn stride_of(note: Note, sample_rate: F64) -> Int {
   (notes.frequency(note) / sample_rate * F64(cycle)).round().to_int_clamped(0, cycle)
 }
+
+// A note that's let go and soon held again may be on another arm, and then it gets a new voice.
+fn Voice.plays(self, tone: Tone) -> Bool { @note == tone.note and @pan == tone.pan }
 
 fn Voice.follow(edit self, latest: Wave) {
   // A new shape doesn't disturb the reading.

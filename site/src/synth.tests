@@ -116,3 +116,11 @@ test "an arm on the right is heard on the right" {
   heard = listen(edit synth, 0.1)
   expect peak(left_of(heard)) < 1e-6 and peak(heard) > 0.1
 }
+
+test "a note that comes straight back on another arm is heard from that arm" {
+  var synth = sounding([Tone { note: a2, wave: sine(1), pan: 0.0 }])
+  synth.play([Tone { note: a2, wave: sine(1), pan: 1.0 }])
+  _ = listen(edit synth, 0.4)
+  heard = listen(edit synth, 0.1)
+  expect peak(left_of(heard)) < 1e-6 and peak(heard) > 0.1
+}
