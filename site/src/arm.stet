@@ -30,6 +30,10 @@ pub fn Arm.motion(self) -> Int {
 }
 
 pub fn Arm.outline(self) -> Outline {
+  claim if energy(self) == 0 {
+    every offset in result { offset == 0 }
+  }
+
   var outline = [0; weight_count], offset = 0
   for weight in 0..weight_count {
     offset += @strains[weight] * slack / @stiffness[weight]

@@ -37,8 +37,7 @@ fn just_arrived() -> Squid {
   }
 
   touches.stroke(edit arrived.arms[5], 4, 24)
-  for _ in 0..60 { arrived.tick(water.Settings {}.linger) }
-
+  arrived.leave_alone(60, water.Settings {}.linger)
   arrived
 }
 

@@ -38,6 +38,12 @@ pub data Squid {
 
 pub spec fn total_energy(squid: Squid) -> Int { squid.arms.sum(energy) }
 
+spec fn is_alone(contacts: [Contact; pair_count], index: Int) -> Bool {
+  every pair in 0..pair_count {
+    contacts[pair] is not :clinging(_) or (pair != index and pair + 1 != index)
+  }
+}
+
 pub fn Squid.motions(self) -> [Int; arm_count] {
   claim every index in 0..arm_count { result[index] == energy(@arms[index]) }
 
@@ -64,6 +70,12 @@ pub fn Squid.tick(edit self, linger: Linger) {
   // Ripples die down, even when they're traded.
   claim total_energy(self) * (linger + 1) <= total_energy(old self) * linger
 
+  // An arm that clings to none dies down by itself, and so never starts to move.
+  claim every index in 0..arm_count {
+    not is_alone(old @contacts, index)
+      or energy(@arms[index]) * (linger + 1) <= energy(old @arms[index]) * linger
+  }
+
   // Arms never let go by themselves.
   claim every pair in 0..pair_count {
     not old @is_clinging(pair) or @contacts[pair] == old @contacts[pair]
@@ -75,8 +87,26 @@ pub fn Squid.tick(edit self, linger: Linger) {
   for pair in 0..pair_count { @contacts[pair] = @next_contact(pair) }
 }
 
+pub fn Squid.leave_alone(edit self, ticks: Size, linger: Linger) {
+  // So half of the motion is gone within `linger` ticks.
+  claim total_energy(self) * (linger + ticks) <= total_energy(old self) * linger
+
+  // No ripple is left for ever. This bound is far too cautious, but it's finite.
+  claim if ticks >= total_energy(old self) { total_energy(self) == 0 }
+
+  for done in 0..ticks {
+    invariant total_energy(self) * (linger + done) <= total_energy(old self) * linger
+    invariant total_energy(self) <= max(0, total_energy(old self) - done)
+
+    @tick(linger)
+  }
+}
+
 fn tick_each(edit arms: [Arm; arm_count], linger: Linger) {
   claim arms.sum(energy) * (linger + 1) <= (old arms).sum(energy) * linger
+  claim every index in 0..arm_count {
+    energy(arms[index]) * (linger + 1) <= energy((old arms)[index]) * linger
+  }
 
   for index in 0..arm_count {
     invariant arms[..index].sum(energy) * (linger + 1) <= (old arms)[..index].sum(energy) * linger
@@ -88,6 +118,9 @@ fn tick_each(edit arms: [Arm; arm_count], linger: Linger) {
 // Two weights that are stuck together swap their speeds at each tick, and so move as one.
 fn trade_ripples(edit arms: [Arm; arm_count], contacts: [Contact; pair_count]) {
   claim arms.sum(energy) == (old arms).sum(energy)
+  claim every index in 0..arm_count {
+    not is_alone(contacts, index) or arms[index] == (old arms)[index]
+  }
 
   for pair in 0..pair_count {
     :clinging(at) = contacts[pair] else continue

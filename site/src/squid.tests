@@ -1,9 +1,5 @@
 const linger = 1500
 
-fn run(edit squid: Squid, ticks: Int) {
-  for _ in 0..ticks { squid.tick(linger) }
-}
-
 // Holds a weight, and moves the hand steadily from where that is to `gaps`.
 fn lead(edit squid: Squid, index: ArmIndex, at: Weight, gaps: F64, ticks: Int) {
   from = squid.places(index)[at]
@@ -31,7 +27,7 @@ fn with_pair_2_clinging() -> Squid {
 test "a ripple stays in its own arm while that touches no other" {
   var squid = Squid {}
   touches.flick(edit squid.arms[2], 20, 1.0)
-  run(edit squid, 1500)
+  squid.leave_alone(1500, linger)
   expect squid.motions()[2] > 0 and squid.motions().count(motion => motion > 0) == 1
 }
 
@@ -44,7 +40,7 @@ test "two arms that were led together catch no third as they swing back" {
   at = each(22, 30, 38, 46)
   var squid = Squid {}
   lead(edit squid, 2, at, 3.1, 100)
-  run(edit squid, 3000)
+  squid.leave_alone(3000, linger)
   expect clinging_pairs(squid) == [2]
 }
 
@@ -68,7 +64,7 @@ test "clinging arms trade two fifths of a ripple that passes, and no other arm g
 
   // By now the half of the ripple that ran downward has passed the place where they cling. A rigid
   // joint would trade half of that, but this one gives a little between two swaps.
-  run(edit squid, 220)
+  squid.leave_alone(220, linger)
   motions = squid.motions()
   expect (F64(motions[3]) / F64(motions.sum())).is_near(0.2, 0.04)
   expect motions.count(motion => motion > 0) == 2
@@ -78,7 +74,7 @@ test "arms that are left clinging stay together, and come to rest straight" {
   var squid = Squid {}
   for pair in 0..pair_count { squid.join(pair) }
   touches.flick(edit squid.arms[0], 10, 1.0)
-  run(edit squid, 9000)
+  squid.leave_alone(9000, linger)
   expect squid.arms == [Arm {}; arm_count] and clinging_pairs(squid).size == pair_count
   for index in 0..arm_count {
     expect (squid.places(index)[36] - gap * 7 / 2).abs() < gap / 100
@@ -88,7 +84,7 @@ test "arms that are left clinging stay together, and come to rest straight" {
 test "a gentle pull draws both arms, and a tug separates them" {
   var squid = Squid {}
   squid.join(2)
-  run(edit squid, 100)
+  squid.leave_alone(100, linger)
   lead(edit squid, 2, 36, 2.1, 200)
   expect clinging_pairs(squid) == [2] and squid.places(3)[36] < gap * 24 / 10
   lead(edit squid, 2, 36, 1.4, 20)
@@ -105,7 +101,7 @@ test "arms that were tugged apart don't cling as they swing back, unless they're
   var squid = with_pair_2_clinging()
   lead(edit squid, 2, 30, 1.6, 30)
   var left_alone = copy squid
-  run(edit left_alone, 790)
+  left_alone.leave_alone(790, linger)
   expect not left_alone.is_clinging(2)
   lead(edit squid, 2, 30, 3.5, 80)
   expect squid.is_clinging(2)
@@ -114,8 +110,8 @@ test "arms that were tugged apart don't cling as they swing back, unless they're
 test "once they're apart and still, arms hang straight down again" {
   var squid = Squid {}
   squid.join(4)
-  run(edit squid, 50)
+  squid.leave_alone(50, linger)
   squid.tug(4)
-  run(edit squid, 9000)
+  squid.leave_alone(9000, linger)
   expect squid == Squid {}
 }
