@@ -67,7 +67,7 @@ class Browser:
         return self.call("Runtime.evaluate", expression=expression)["result"].get("value")
 
     def wait_until(self, expression, what):
-        deadline = time.monotonic() + 25
+        deadline = time.monotonic() + 45
         while not self.ask(expression):
             if time.monotonic() > deadline:
                 sys.exit(f"FAILED: {what}")
@@ -98,6 +98,19 @@ def listen(browser, address):
     browser.wait_until("0.1 < peak() && peak() < 1", "eight notes sound without clipping")
     browser.ask("slide('Volume', 0)")
     browser.wait_until("peak() < 1e-5", "the volume slider silences them")
+    for letter in "asdfghjk":
+        browser.key("keyUp", letter)
+
+    browser.ask("slide('Volume', 70), slide('Echo', 0), slide('Ripples last', 400)")
+    browser.key("keyDown", "h")
+    browser.wait_until("peak() > 0.003", "a note sounds again")
+    browser.wait_until("peak() < 0.001", "a held note dies with its arm's ripples")
+    browser.ask("document.querySelectorAll('.cards li:not(.held) .face')[0].click()")
+    time.sleep(1)
+    if browser.ask("peak()") > 0.001:
+        sys.exit("FAILED: flicking another arm was heard")
+    browser.ask("document.querySelector('.cards .held .face').click()")
+    browser.wait_until("peak() > 0.03", "flicking its own arm brings it back")
 
 
 class QuietHandler(http.server.SimpleHTTPRequestHandler):

@@ -1,3 +1,5 @@
+import ./wave
+
 test "a flick pushes the arm the way that it went, and only nearby" {
   var limb = Arm {}
   flick(edit limb, 20, -1.0)
@@ -61,4 +63,28 @@ test "a hundred flicks at once are no wilder than the limit" {
   var limb = Arm {}
   for _ in 0..100 { flick(edit limb, 20, 1.0) }
   expect most_motion / 2 < limb.motion() <= most_motion
+}
+
+test "a stroke, a pinch or a stiffening can still be heard ten seconds later" {
+  var plain = Arm {}
+  flick(edit plain, 15, 0.8)
+  var touched = copy plain
+  match each("stroke", "pinch", "stiffen") {
+    "stroke" => stroke(edit touched, 0, 47)
+    "pinch" => pinch(edit touched, 30, gap / 2)
+    else => stiffen(edit touched, 30)
+  }
+
+  for _ in 0..1000 {
+    plain.tick(2400)
+    touched.tick(2400)
+  }
+
+  (expected, heard) = (wave.of(plain.outline()), wave.of(touched.outline()))
+  var difference = 0.0
+  for weight, level in heard {
+    difference = max(difference, (level - expected[weight]).abs())
+  }
+
+  expect difference > wave.loudness(expected) / 4.0
 }
