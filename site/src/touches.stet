@@ -3,7 +3,7 @@ import math { pi, tau }
 import ./arm { Arm, Weight, energy, gap, weight_count }
 import ./springs { slack, stiffest }
 
-// However often an arm is touched, it holds no more motion than this, which is that of about ten
+// However often an arm is touched, it holds no more motion than this, which is that of several
 // hard flicks.
 pub const most_motion = gap * gap
 
