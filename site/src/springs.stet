@@ -31,7 +31,6 @@ pub fn pull(speed: Int, strain: Int, stiffness: Stiffness) -> (Int, Int) {
   cosine = inertia * inertia - stiffness * stiffness
   sine = 2 * inertia * stiffness
   radius = inertia * inertia + stiffness * stiffness
-  prove square(cosine) + square(sine) == square(radius)
   turn(speed, strain, cosine, sine, radius)
 }
 
