@@ -33,6 +33,10 @@ test "a ninth note is refused, and takes nobody's arm" {
   before = held_notes(tab)
   tab.key_down("l")
   expect held_notes(tab) == before and hint(tab) == "All eight arms have notes. Let one go first."
+  wait(5s)
+  expect hint(tab) == "Now sweep across the glowing arms, and listen."
+  tab.click("E4")
+  expect hint(tab) == "All eight arms have notes. Let one go first."
   tab.click("C3")
   expect hint(tab) == "Now sweep across the glowing arms, and listen."
 

@@ -40,6 +40,14 @@ test "the browser's own shortcuts play nothing" {
   expect held_notes(tab).is_empty()
 }
 
+test "pressing Command lifts the keys that are down, since a Mac wouldn't report them" {
+  tab = open_page()
+  tab.key_down("a")
+  expect held_notes(tab) == ["C3"]
+  tab.key_down("meta")
+  expect held_notes(tab).is_empty()
+}
+
 test "a key that's down while the octave changes still lets go of its own note" {
   tab = open_page()
   tab.key_down("a")
