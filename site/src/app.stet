@@ -1,5 +1,6 @@
 import widgets/tooltips
 import ./cards { Cards }
+import ./hand { Hand }
 import ./hint { Hint }
 import ./keyboard { Keyboard }
 import ./keys
@@ -7,8 +8,12 @@ import ./player
 import ./scene { Scene }
 import ./sea
 import ./speaker
+import ./squid { Squid }
 import ./toolbox { Toolbox }
 import ./water { Water }
+
+// Only a pinching hand, or the link between two cards, can tug arms apart.
+claim never uses Squid.tug except [Hand.keep_hold, sea.toggle_cling]
 
 view Page() {
   <main class="dark" on.keydown={press(event)} on.keyup={player.key_up(event.code)}>

@@ -25,6 +25,9 @@ pub fn Fish.point(self, area: Stage) -> Point {
 }
 
 pub fn Fish.tick(edit self, edit animal: Squid, area: Stage) {
+  // A fish never parts two arms.
+  claim animal.contacts == (old animal).contacts
+
   @age += F64(tick_length.ms()) / 1000.0
   (point, age) = (@point(area), @age)
   if edit @nose is some(nose) {
@@ -36,7 +39,7 @@ pub fn Fish.tick(edit self, edit animal: Squid, area: Stage) {
 
 test "a fish brushes the arms one at a time, from the side where it came in" {
   is_rightward = each(true, false)
-  var animal = Squid {}, swimmer = Fish(is_rightward, 0.6)
+  var animal = Squid(), swimmer = Fish(is_rightward, 0.6)
   for (ticks, brushed) in [(100, 0), (450, 4), (550, 8)] {
     for _ in 0..ticks {
       swimmer.tick(edit animal, Stage { width: 950.0, height: 800.0 })

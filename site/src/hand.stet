@@ -1,7 +1,7 @@
 // Turns the path of a finger or a mouse into touches.
 import ./arm { Arm, Weight, gap, weight_count }
 import ./holds { ArmIndex, arm_count }
-import ./squid { Squid }
+import ./squid { Squid, keeps_clinging, pair_count }
 import ./stage { Point, Spot, Stage }
 import ./touches { Strength }
 
@@ -44,6 +44,8 @@ pub fn Hand.new(tool: Tool, at: Point, time: F64) -> Hand { Hand { tool, at, tim
 
 // Touches the arm that's nearest, if any is within reach.
 pub fn Hand.press(edit self, edit animal: Squid, area: Stage) {
+  claim animal.contacts == (old animal).contacts
+
   spot = area.spot_near(animal, @at) else return
   @spot = spot
   match @tool {
@@ -61,6 +63,9 @@ pub fn Hand.press(edit self, edit animal: Squid, area: Stage) {
 }
 
 pub fn Hand.move(edit self, edit animal: Squid, area: Stage, to: Point, time: F64) {
+  // No flick, stroke or stiffening is a tug.
+  claim animal.contacts == (old animal).contacts
+
   match @tool {
     :flick => @sweep(edit animal, area, to, time)
     :stroke | :stiffen => @rub(edit animal, area, to)
@@ -73,6 +78,12 @@ pub fn Hand.move(edit self, edit animal: Squid, area: Stage, to: Point, time: F6
 
 // Call this before each tick, since a pinch goes on while the hand keeps still.
 pub fn Hand.keep_hold(self, edit animal: Squid, area: Stage) {
+  // A hand can only part two arms by pinching one of them.
+  claim every pair in 0..pair_count {
+    keeps_clinging((old animal).contacts, animal.contacts, pair)
+      or (@tool == :pinch and @spot is some(spot) and pair <= spot.arm <= pair + 1)
+  }
+
   if @tool == :pinch and @spot is some(spot) {
     animal.pinch(spot.arm, spot.weight, area.place_at(@at.x))
   }

@@ -6,7 +6,7 @@ const area = Stage { width: 950.0, height: 800.0 }
 
 // Presses at the first point, and takes `seconds` to reach each of the others.
 fn gesture(tool: Tool, path: [(F64, F64)], seconds: F64 = 0.1) -> Squid {
-  var animal = Squid {}
+  var animal = Squid()
   var finger = Hand(tool, Point { x: path[0].0, y: path[0].1 }, 0.0)
   finger.press(edit animal, area)
   for i in 1..path.size {
@@ -17,7 +17,7 @@ fn gesture(tool: Tool, path: [(F64, F64)], seconds: F64 = 0.1) -> Squid {
 }
 
 fn flicked(index: ArmIndex, weight: Weight, strength: Strength) -> Squid {
-  var animal = Squid {}
+  var animal = Squid()
   touches.flick(edit animal.arms[index], weight, strength)
   animal
 }
@@ -33,7 +33,7 @@ test "a tap flicks the nearest weight away from the finger" {
 
 test "a press above, below or beside the arms does nothing" (tool: Tool) {
   for point in [(425.0, 100.0), (425.0, 760.0), (30.0, 455.0)] {
-    expect gesture(tool, [point]) == Squid {}
+    expect gesture(tool, [point]) == Squid()
   }
 }
 
@@ -63,7 +63,7 @@ test "a quick rub reaches every weight on its way" {
 }
 
 test "a pinch keeps its weight under a hand that has stopped" {
-  var animal = Squid {}, finger = Hand(:pinch, Point { x: 425.0, y: 455.0 }, 0.0)
+  var animal = Squid(), finger = Hand(:pinch, Point { x: 425.0, y: 455.0 }, 0.0)
   finger.press(edit animal, area)
   finger.move(edit animal, area, Point { x: 475.0, y: 600.0 }, 0.1)
   for _ in 0..1000 {

@@ -31,7 +31,7 @@ var moved_until = Clock.monotonic()
 
 // The squid has just swum into view, so the first note has a ripple to play.
 fn just_arrived() -> Squid {
-  var arrived = Squid {}
+  var arrived = Squid()
   for index, strength in [0.5, 0.8, 0.6, 1.0, 0.7, 0.9, 0.65, 0.55] {
     touches.flick(edit arrived.arms[index], 8 + index * 13 % 31, strength)
   }

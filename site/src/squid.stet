@@ -27,18 +27,32 @@ const shy_ticks = 800
 const elbow_ticks = 70
 
 pub type Contact = apart | clinging(Sucker) | shy(ticks: Int)
+pub type Contacts = [Contact; pair_count]
 
-pub data Squid {
-  arms: [Arm; arm_count] = [Arm {}; arm_count],
-  contacts: [Contact; pair_count] = [:apart; pair_count],
+// Other files may touch the arms, but only this one decides which of them cling.
+pub type Squid {
+  pub arms: [Arm; arm_count] = [Arm {}; arm_count],
+  pub readonly contacts: Contacts = [:apart; pair_count],
   // How far each arm's tip is swung to the right, by a turn of the elbow. That lets two straight
   // arms stay together, and since it bends nothing, it makes no sound.
   leans: [Int; arm_count] = [0; arm_count],
 }
+  // Nothing but a tug separates two arms, and `pinch` says when it's one.
+  claim every method except [pinch, tug] {
+    every pair in 0..pair_count { keeps_clinging(old @contacts, @contacts, pair) }
+  }
+
+// A squid whose arms hang straight, still and apart.
+pub fn Squid.new() -> Squid { Squid {} }
+
+// If the pair was clinging, it still is, and at the same place.
+pub spec fn keeps_clinging(before: Contacts, after: Contacts, pair: Pair) -> Bool {
+  before[pair] is not :clinging(_) or after[pair] == before[pair]
+}
 
 pub spec fn total_energy(squid: Squid) -> Int { squid.arms.sum(energy) }
 
-spec fn is_alone(contacts: [Contact; pair_count], index: Int) -> Bool {
+spec fn is_alone(contacts: Contacts, index: Int) -> Bool {
   every pair in 0..pair_count {
     contacts[pair] is not :clinging(_) or (pair != index and pair + 1 != index)
   }
@@ -116,7 +130,7 @@ fn tick_each(edit arms: [Arm; arm_count], linger: Linger) {
 }
 
 // Two weights that are stuck together swap their speeds at each tick, and so move as one.
-fn trade_ripples(edit arms: [Arm; arm_count], contacts: [Contact; pair_count]) {
+fn trade_ripples(edit arms: [Arm; arm_count], contacts: Contacts) {
   claim arms.sum(energy) == (old arms).sum(energy)
   claim every index in 0..arm_count {
     not is_alone(contacts, index) or arms[index] == (old arms)[index]
@@ -175,6 +189,19 @@ fn Squid.touching_at(self, pair: Pair) -> Sucker? {
 // Draws a pinched weight one tick's way toward the hand, which is at `target`. An arm that's drawn
 // away from one that it clings to resists, until the pull becomes a tug.
 pub fn Squid.pinch(edit self, index: ArmIndex, at: Weight, target: Int) {
+  // A tug draws one of the pair away from the other, by over two fifths of a gap. It always parts
+  // them, and no other pinch does.
+  claim every pair in 0..pair_count {
+    lead = target - (old self).places(index)[at]
+    is_tug = (index == pair and -5 * lead > 2 * gap) or (index == pair + 1 and 5 * lead > 2 * gap)
+    if is_tug { not @is_clinging(pair) } else { keeps_clinging(old @contacts, @contacts, pair) }
+  }
+
+  // However wild the pinch is, it does nothing to a pair that this arm isn't one of.
+  claim every pair in 0..pair_count {
+    index == pair or index == pair + 1 or @contacts[pair] == old @contacts[pair]
+  }
+
   pull = target - @places(index)[at]
   (behind, ahead) = if pull > 0 { (index - 1, index) } else { (index, index - 1) }
 
@@ -210,5 +237,11 @@ pub fn Squid.tug(edit self, pair: Pair) {
 
 // Swings two neighbors together, so that they cling three quarters of the way down.
 pub fn Squid.join(edit self, pair: Pair) {
+  claim @is_clinging(pair)
+  claim every other in 0..pair_count { other == pair or @contacts[other] == old @contacts[other] }
+
+  // Joining two arms doesn't ripple them.
+  claim @arms == old @arms
+
   if not @is_clinging(pair) { @contacts[pair] = :clinging(weight_count * 3 / 4) }
 }

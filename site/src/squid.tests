@@ -19,13 +19,13 @@ fn clinging_pairs(squid: Squid) -> List<Int> {
 }
 
 fn with_pair_2_clinging() -> Squid {
-  var squid = Squid {}
+  var squid = Squid()
   lead(edit squid, 2, 30, 3.1, 100)
   squid
 }
 
 test "a ripple stays in its own arm while that touches no other" {
-  var squid = Squid {}
+  var squid = Squid()
   touches.flick(edit squid.arms[2], 20, 1.0)
   squid.leave_alone(1500, linger)
   expect squid.motions()[2] > 0 and squid.motions().count(motion => motion > 0) == 1
@@ -38,27 +38,27 @@ test "an arm that's led to its neighbor clings where they touch" {
 
 test "two arms that were led together catch no third as they swing back" {
   at = each(22, 30, 38, 46)
-  var squid = Squid {}
+  var squid = Squid()
   lead(edit squid, 2, at, 3.1, 100)
   squid.leave_alone(3000, linger)
   expect clinging_pairs(squid) == [2]
 }
 
 test "a pinch beside the elbow doesn't fling the tip" {
-  var squid = Squid {}
+  var squid = Squid()
   lead(edit squid, 0, 0, -3.0, 1000)
   expect squid.places(0)[47] > -gap
 }
 
 test "the tops of two arms have no suckers" {
-  var squid = Squid {}
+  var squid = Squid()
   for _ in 0..10 { squid.pinch(2, 9, gap * 4) }
   squid.tick(linger)
   expect squid.places(2)[9] > squid.places(3)[9] and clinging_pairs(squid).is_empty()
 }
 
 test "clinging arms trade two fifths of a ripple that passes, and no other arm gets any" {
-  var squid = Squid {}
+  var squid = Squid()
   squid.join(2)
   touches.flick(edit squid.arms[2], 10, 0.5)
 
@@ -71,7 +71,7 @@ test "clinging arms trade two fifths of a ripple that passes, and no other arm g
 }
 
 test "arms that are left clinging stay together, and come to rest straight" {
-  var squid = Squid {}
+  var squid = Squid()
   for pair in 0..pair_count { squid.join(pair) }
   touches.flick(edit squid.arms[0], 10, 1.0)
   squid.leave_alone(9000, linger)
@@ -82,7 +82,7 @@ test "arms that are left clinging stay together, and come to rest straight" {
 }
 
 test "a gentle pull draws both arms, and a tug separates them" {
-  var squid = Squid {}
+  var squid = Squid()
   squid.join(2)
   squid.leave_alone(100, linger)
   lead(edit squid, 2, 36, 2.1, 200)
@@ -108,10 +108,21 @@ test "arms that were tugged apart don't cling as they swing back, unless they're
 }
 
 test "once they're apart and still, arms hang straight down again" {
-  var squid = Squid {}
+  var squid = Squid()
   squid.join(4)
   squid.leave_alone(50, linger)
   squid.tug(4)
   squid.leave_alone(9000, linger)
-  expect squid == Squid {}
+  expect squid == Squid()
+}
+
+test "an arm that clings on both sides is tugged only from the one that it's drawn away from" {
+  (gaps, left_clinging) = each((-0.41, 2), (0.41, 3))
+  var squid = Squid()
+  for pair in [2, 3] { squid.join(pair) }
+  squid.leave_alone(100, linger)
+  squid.pinch(3, 30, squid.places(3)[30] + touches.in_units(gaps * 0.95))
+  expect clinging_pairs(squid) == [2, 3]
+  squid.pinch(3, 30, squid.places(3)[30] + touches.in_units(gaps))
+  expect clinging_pairs(squid) == [left_clinging]
 }
