@@ -52,6 +52,20 @@ pub spec fn keeps_clinging(before: Contacts, after: Contacts, pair: Pair) -> Boo
 
 pub spec fn total_energy(squid: Squid) -> Int { squid.arms.sum(energy) }
 
+spec fn place(squid: Squid, index: ArmIndex, at: Weight) -> Int {
+  index * gap + squid.arms[index].outline()[at] + squid.leans[index] * (at + 1) / weight_count
+}
+
+// Whether two neighbors' weights are within a twelfth of a gap, or have crossed.
+spec fn touch(squid: Squid, pair: Pair, at: Weight) -> Bool {
+  12 * (place(squid, pair + 1, at) - place(squid, pair, at)) <= gap
+}
+
+// Whether they're at one place, apart from rounding, which is far less than a pixel.
+spec fn are_together(squid: Squid, pair: Pair, at: Weight) -> Bool {
+  (place(squid, pair + 1, at) - place(squid, pair, at)).abs() <= 5
+}
+
 spec fn is_alone(contacts: Contacts, index: Int) -> Bool {
   every pair in 0..pair_count {
     contacts[pair] is not :clinging(_) or (pair != index and pair + 1 != index)
@@ -69,6 +83,8 @@ pub fn Squid.motions(self) -> [Int; arm_count] {
 
 // How far each of an arm's weights is to the right of the first arm's elbow.
 pub fn Squid.places(self, index: ArmIndex) -> Outline {
+  claim every weight in 0..weight_count { result[weight] == place(self, index, weight) }
+
   var places = @arms[index].outline()
   for weight in 0..weight_count {
     places[weight] += index * gap + @leans[index] * (weight + 1) / weight_count
@@ -95,9 +111,28 @@ pub fn Squid.tick(edit self, linger: Linger) {
     not old @is_clinging(pair) or @contacts[pair] == old @contacts[pair]
   }
 
+  // However they were knocked about, clinging arms are together again after one tick.
+  claim every pair in 0..pair_count {
+    if old @contacts[pair] is :clinging(at) { are_together(self, pair, at) }
+  }
+
+  // Two arms start to cling only where they touch, and always do unless they're shy.
+  claim every pair in 0..pair_count {
+    if not old @is_clinging(pair) and @contacts[pair] is :clinging(at) { touch(self, pair, at) }
+  }
+
+  claim every pair in 0..pair_count {
+    if old @contacts[pair] is :apart {
+      @is_clinging(pair) == (any at in first_sucker..weight_count { touch(self, pair, at) })
+    }
+  }
+
+  claim every pair in 0..pair_count { old @contacts[pair] is not :shy(_) or not @is_clinging(pair) }
+
   tick_each(edit @arms, linger)
   trade_ripples(edit @arms, @contacts)
-  @leans = @next_leans()
+  for edit lean in @leans { lean = springs.fade(lean, elbow_ticks) }
+  @close_gaps()
   for pair in 0..pair_count { @contacts[pair] = @next_contact(pair) }
 }
 
@@ -144,27 +179,43 @@ fn trade_ripples(edit arms: [Arm; arm_count], contacts: Contacts) {
   }
 }
 
-// Each elbow relaxes a little, and then turns as far as it must to keep clinging arms together.
-fn Squid.next_leans(self) -> [Int; arm_count] {
-  var moved = copy self
-  for edit lean in moved.leans { lean = springs.fade(lean, elbow_ticks) }
+// Turns the elbows as far as they must go to bring clinging arms together.
+fn Squid.close_gaps(edit self) {
+  claim @arms == old @arms and @contacts == old @contacts
+  claim every pair in 0..pair_count {
+    if @contacts[pair] is :clinging(at) { are_together(self, pair, at) }
+  }
 
   // The arms from `first` to `pair` are already joined, so they turn as one.
   var first = 0
   for pair in 0..pair_count {
+    invariant @arms == old @arms and @contacts == old @contacts
+    invariant 0 <= first <= pair
+    invariant first == 0 or @contacts[first - 1] is not :clinging(_)
+    invariant every done in 0..pair {
+      if @contacts[done] is :clinging(at) {
+        exact_distance(self, done, at).abs() <= 3 * weight_count
+      }
+    }
+
     :clinging(at) = @contacts[pair] else {
       first = pair + 1
       continue
     }
 
-    distance = moved.places(pair + 1)[at] - moved.places(pair)[at]
-    turn = distance.clamp(-gap / 4, gap / 4) * weight_count / (at + 1)
+    distance = @places(pair + 1)[at] - @places(pair)[at]
+    turn = distance * weight_count / (at + 1)
     share = turn / (pair - first + 2)
-    for index in first..=pair { moved.leans[index] += share }
-    moved.leans[pair + 1] -= turn - share
+    for index in first..=pair { @leans[index] += share }
+    @leans[pair + 1] -= turn - share
   }
+}
 
-  moved.leans
+// The distance from an arm's weight to its right neighbor's, times the number of weights, which
+// saves rounding it.
+spec fn exact_distance(squid: Squid, pair: Pair, at: Weight) -> Int {
+  hanging = gap + squid.arms[pair + 1].outline()[at] - squid.arms[pair].outline()[at]
+  hanging * weight_count + (squid.leans[pair + 1] - squid.leans[pair]) * (at + 1)
 }
 
 fn Squid.next_contact(self, pair: Pair) -> Contact {
@@ -178,6 +229,11 @@ fn Squid.next_contact(self, pair: Pair) -> Contact {
 
 // The highest sucker at which two neighbors meet or cross.
 fn Squid.touching_at(self, pair: Pair) -> Sucker? {
+  claim if result is some(at) { touch(self, pair, at) }
+  claim if result is none {
+    every at in first_sucker..weight_count { not touch(self, pair, at) }
+  }
+
   (left, right) = (@places(pair), @places(pair + 1))
   for at in first_sucker..weight_count {
     if right[at] - left[at] <= thickness { return at }
@@ -192,10 +248,13 @@ pub fn Squid.pinch(edit self, index: ArmIndex, at: Weight, target: Int) {
   // A tug draws one of the pair away from the other, by over two fifths of a gap. It always parts
   // them, and no other pinch does.
   claim every pair in 0..pair_count {
-    lead = target - (old self).places(index)[at]
+    lead = target - place(old self, index, at)
     is_tug = (index == pair and -5 * lead > 2 * gap) or (index == pair + 1 and 5 * lead > 2 * gap)
     if is_tug { not @is_clinging(pair) } else { keeps_clinging(old @contacts, @contacts, pair) }
   }
+
+  // A pinch never makes arms cling. They have to meet first.
+  claim every pair in 0..pair_count { old @is_clinging(pair) or not @is_clinging(pair) }
 
   // However wild the pinch is, it does nothing to a pair that this arm isn't one of.
   claim every pair in 0..pair_count {
@@ -237,11 +296,12 @@ pub fn Squid.tug(edit self, pair: Pair) {
 
 // Swings two neighbors together, so that they cling three quarters of the way down.
 pub fn Squid.join(edit self, pair: Pair) {
-  claim @is_clinging(pair)
+  claim @contacts[pair] is :clinging(at) and are_together(self, pair, at)
   claim every other in 0..pair_count { other == pair or @contacts[other] == old @contacts[other] }
 
   // Joining two arms doesn't ripple them.
   claim @arms == old @arms
 
   if not @is_clinging(pair) { @contacts[pair] = :clinging(weight_count * 3 / 4) }
+  @close_gaps()
 }

@@ -126,3 +126,52 @@ test "an arm that clings on both sides is tugged only from the one that it's dra
   squid.pinch(3, 30, squid.places(3)[30] + touches.in_units(gaps))
   expect clinging_pairs(squid) == [left_clinging]
 }
+
+// How far apart the two weights of a knot are, at the worst knot.
+fn widest_knot(squid: Squid) -> Int {
+  var widest = 0
+  for pair in 0..pair_count {
+    :clinging(at) = squid.contacts[pair] else continue
+    widest = max(widest, (squid.places(pair + 1)[at] - squid.places(pair)[at]).abs())
+  }
+
+  widest
+}
+
+test "two hard flicks at a knot don't hold it open" {
+  var squid = Squid()
+  squid.join(2)
+  squid.leave_alone(100, linger)
+  touches.flick(edit squid.arms[2], 36, -1.0)
+  touches.flick(edit squid.arms[3], 36, 1.0)
+  squid.tick(linger)
+  expect squid.is_clinging(2) and widest_knot(squid) <= 5
+}
+
+test "joining one pair after another opens none of the knots" {
+  var squid = Squid()
+  for pair in [6, 0, 5, 1, 4, 2, 3] {
+    squid.join(pair)
+    squid.tick(linger)
+    expect squid.is_clinging(pair) and widest_knot(squid) <= 5
+  }
+}
+
+test "arms that were tugged apart are shy for eight seconds, and then cling when they touch" {
+  var squid = Squid()
+  squid.join(2)
+  squid.tug(2)
+  squid.leave_alone(799, linger)
+  expect squid.contacts[2] is :shy(_)
+
+  // They stay shy until they've been apart, so that a tug is never undone by itself.
+  squid.arms = [Arm {}; arm_count]
+  squid.leans[2] = 2 * gap
+  squid.leave_alone(5, linger)
+  expect squid.contacts[2] == :shy(0)
+  squid.leans[2] = 0
+  squid.tick(linger)
+  squid.leans[2] = 2 * gap
+  squid.tick(linger)
+  expect clinging_pairs(squid) == [2]
+}
