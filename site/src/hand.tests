@@ -1,5 +1,6 @@
 import ./arm { gap }
 import ./springs { slack, stiffest }
+import ./squid { Pair }
 
 // The arms hang at x = 125, 225 and so on. Arm 3 runs from y = 258.6 to 708, at 9.36 a spring.
 const area = Stage { width: 950.0, height: 800.0 }
@@ -72,4 +73,64 @@ test "a pinch keeps its weight under a hand that has stopped" {
   }
 
   expect (animal.places(3)[20] - gap * 7 / 2).abs() < gap / 50
+}
+
+type Finger = Int where 0 <= it < 3
+type Percent = Int where 0 <= it <= 100
+
+// A point is in percent of the stage's width and height.
+type Move =
+  | press(Finger, Tool, Percent, Percent)
+  | slide(Finger, Percent, Percent)
+  | lift(Finger)
+  | join(Pair)
+  | tug(Pair)
+
+type Moves = List<Move> where it.size <= 24
+
+fn point_in(stage: Stage, across: Percent, down: Percent) -> Point {
+  Point { x: stage.width * F64(across) / 100.0, y: stage.height * F64(down) / 100.0 }
+}
+
+// The outer arms hang from higher elbows, so the two weights of a knot aren't quite level.
+fn is_drawn_together(stage: Stage, animal: Squid, pair: Pair, at: Weight) -> Bool {
+  (left, right) = (stage.points(animal, pair)[at], stage.points(animal, pair + 1)[at])
+  (left.x - right.x).abs() < 0.01 and (left.y - right.y).abs() < stage.height / 40.0
+}
+
+test "whatever three fingers do at once, knots are drawn closed, and the squid comes to rest" (
+  moves: Moves,
+  is_phone: Bool,
+) {
+  set_time_limit(120s)
+  stage = if is_phone { Stage { width: 360.0, height: 420.0 } } else { area }
+  var animal = Squid(), fingers = Map<Finger, Hand>()
+  for order, move in moves {
+    seconds = F64(order) / 10.0
+    match move {
+      :press(id, tool, across, down) => {
+        var finger = Hand(tool, point_in(stage, across, down), seconds)
+        finger.press(edit animal, stage)
+        fingers[id] = finger
+      }
+      :slide(id, across, down) => if edit fingers.get(id) is some(finger) {
+        finger.move(edit animal, stage, point_in(stage, across, down), seconds)
+      }
+      :lift(id) => _ = fingers.swap_remove(id)
+      :join(pair) => animal.join(pair)
+      :tug(pair) => animal.tug(pair)
+    }
+
+    for _ in 0..10 {
+      for _, finger in fingers { finger.keep_hold(edit animal, stage) }
+      contacts = copy animal.contacts
+      animal.tick(400)
+      for pair, contact in contacts {
+        if contact is :clinging(at) { expect is_drawn_together(stage, animal, pair, at) }
+      }
+    }
+  }
+
+  animal.leave_alone(3500, 400)
+  expect moving_arms(animal).is_empty()
 }
