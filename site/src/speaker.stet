@@ -2,10 +2,10 @@
 import browser
 import random
 import sound
-import ./holds { arm_count }
 import ./player
 import ./sea
-import ./synth { Synth, Tone }
+import ./synth { Synth }
+import ./tones
 import ./water
 
 const echo_seconds = 4.0
@@ -55,21 +55,10 @@ task play {
   loop {
     // This doesn't rely on frames, since a hidden tab has none and is still heard.
     sea.catch_up()
-    tones = held_tones()
-    await kept.run((edit it) => it.play(tones))
-    if tones.is_empty() { await until player.is_holding } else { await sleep(25ms) }
+    latest = tones.of(player.held, sea.animal)
+    await kept.run((edit it) => it.play(latest))
+    if latest.is_empty() { await until player.is_holding } else { await sleep(25ms) }
   }
-}
-
-fn held_tones() -> List<Tone> {
-  var tones = List<Tone>()
-  for index, owner in player.held.owners {
-    note = owner else continue
-    pan = 0.2 + 0.6 * F64(index) / F64(arm_count - 1)
-    tones.push(Tone { note, wave: sea.waves[index], pan })
-  }
-
-  tones
 }
 
 // Sends the synth to the loudspeakers, both directly and by an echo.

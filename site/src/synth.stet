@@ -6,7 +6,7 @@ import ./wave { Wave, steps_in_cycle }
 
 // A held note, its arm's wave just now, and where that arm is, from 0 on the left to 1 on the
 // right.
-pub data Tone { note: Note, wave: Wave, pan: F64 }
+pub data Tone { note: Note, wave: Wave, pan: Share }
 
 // A voice's place in its cycle is a count of these parts.
 const cycle = 1 << 30
@@ -19,7 +19,7 @@ const release_seconds = 0.35
 // Each of the eight voices has this share of full volume.
 const headroom = 0.125
 
-type Share = F64 where 0.0 <= it <= 1.0
+pub type Share = F64 where 0.0 <= it <= 1.0
 
 data Voice {
   note: Note,
@@ -31,34 +31,93 @@ data Voice {
   // How much of the way it has gone from one wave to the other.
   glide: Share = 0.0,
   volume: Share = 0.0,
-  pan: F64,
+  pan: Share,
   is_held: Bool = true,
 }
 
 pub type Synth { sample_rate: F64, voices: List<Voice> = [] }
   // A voice's pitch depends on its note and on nothing else.
   claim every voice in @voices { voice.stride == stride_of(voice.note, @sample_rate) }
+  // No two voices play the same note from the same arm.
+  claim every i, a in @voices {
+    every j, b in @voices { i == j or a.note != b.note or a.pan != b.pan }
+  }
 
-pub fn Synth.new(sample_rate: F64) -> Synth { Synth { sample_rate } }
+pub fn Synth.new(sample_rate: F64) -> Synth {
+  claim result.voices.is_empty()
+
+  Synth { sample_rate }
+}
+
+pub spec fn has_each_note_once(tones: [Tone]) -> Bool {
+  every i, a in tones {
+    every j, b in tones { i == j or a.note != b.note }
+  }
+}
+
+spec fn sings(voice: Voice, tone: Tone) -> Bool {
+  voice.is_held
+    and voice.note == tone.note
+    and voice.pan == tone.pan
+    and identical(voice.to, tone.wave)
+}
 
 // Plays these tones from now on, and lets any others fade.
 pub fn Synth.play(edit self, tones: [Tone]) {
+  proved require has_each_note_once(tones)
+
+  // Each tone has a held voice with its wave, and no other voice is held.
+  claim every tone in tones {
+    any voice in @voices { sings(voice, tone) }
+  }
+
+  claim every voice in @voices {
+    not voice.is_held or (any tone in tones { sings(voice, tone) })
+  }
+
+  // No note is heard twice over.
+  claim every i, a in @voices {
+    every j, b in @voices { i == j or not a.is_held or not b.is_held or a.note != b.note }
+  }
+
+  // No voice that was sounding is cut off, or jumps to another place in its cycle.
+  claim @voices.size >= old @voices.size
+  claim every i, before in old @voices {
+    @voices[i].note == before.note
+      and @voices[i].phase == before.phase
+      and @voices[i].volume == before.volume
+  }
+
   for edit voice in @voices { voice.is_held = false }
 
-  for tone in tones {
-    if not @voices.any(voice => voice.plays(tone)) {
+  for done, tone in tones {
+    invariant every earlier in 0..done {
+      any voice in @voices { sings(voice, tones[earlier]) }
+    }
+
+    invariant every voice in @voices {
+      not voice.is_held or (any earlier in 0..done { sings(voice, tones[earlier]) })
+    }
+
+    at = @voices.find_where(voice => voice.plays(tone)) else @voices.size
+    if at == @voices.size {
       stride = stride_of(tone.note, @sample_rate)
       @voices.push(Voice { note: tone.note, stride, pan: tone.pan })
     }
 
-    for edit voice in @voices {
-      if voice.plays(tone) { voice.follow(tone.wave) }
-    }
+    @voices[at].follow(tone.wave)
+    prove sings(@voices[at], tone)
   }
 }
 
 // Adds the next samples to a silent block, in which left and right take turns.
 pub fn Synth.fill(edit self, edit block: [F32]) {
+  // Only `play` changes which notes are held, and their waves.
+  claim every tone: Tone {
+    (any voice in @voices { sings(voice, tone) })
+      == (any voice in old @voices { sings(voice, tone) })
+  }
+
   for edit voice in @voices { voice.add_to(edit block, 1.0 / @sample_rate) }
 
   @voices.retain(voice => voice.is_held or voice.volume > 0.0)
@@ -74,6 +133,8 @@ fn Voice.plays(self, tone: Tone) -> Bool { @note == tone.note and @pan == tone.p
 fn Voice.follow(edit self, latest: Wave) {
   // A new shape doesn't disturb the reading.
   claim @note == old @note and @stride == old @stride and @phase == old @phase
+  claim @pan == old @pan and @volume == old @volume
+  claim @is_held and identical(@to, latest)
 
   for weight in 0..weight_count { @from[weight] = @mix(@from[weight], @to[weight]) }
 
@@ -86,6 +147,7 @@ fn Voice.add_to(edit self, edit block: [F32], sample_seconds: F64) {
   // The outline is read at one steady rate, whatever its shape.
   claim @note == old @note and @stride == old @stride
   claim @phase.floor_mod(cycle) == (old @phase + block.size / 2 * @stride).floor_mod(cycle)
+  claim @pan == old @pan and @is_held == old @is_held and identical(@to, old @to)
 
   (left, right) = ((@pan * pi / 2.0).cos(), (@pan * pi / 2.0).sin())
   swell = sample_seconds / if @is_held { attack_seconds } else { -release_seconds }

@@ -1,0 +1,44 @@
+// What the held notes sound like just now.
+import ./arm { energy }
+import ./holds { ArmIndex, Holds, arm_count }
+import ./squid { Squid }
+import ./synth { Share, Tone, has_each_note_once }
+import ./wave
+
+// Whether this is the tone of the note that owns the arm.
+spec fn is_tone_of(tone: Tone, held: Holds, animal: Squid, index: ArmIndex) -> Bool {
+  held.owners[index] == some(tone.note)
+    and identical(tone.wave, wave.of(animal.arms[index].outline()))
+    and tone.pan == pan_of(index)
+}
+
+pub fn of(held: Holds, animal: Squid) -> List<Tone> {
+  // Each held note has just one tone, which has its own arm's wave, and there are no others.
+  claim has_each_note_once(result)
+  claim every index in 0..arm_count {
+    held.owners[index] is none or (any tone in result { is_tone_of(tone, held, animal, index) })
+  }
+
+  claim every tone in result {
+    any index in 0..arm_count { is_tone_of(tone, held, animal, index) }
+  }
+
+  // A note on a still arm gets no sound from anywhere, whatever the other arms are doing.
+  claim every tone in result {
+    every index in 0..arm_count {
+      if held.owners[index] == some(tone.note) and energy(animal.arms[index]) == 0 {
+        every level in tone.wave { level == 0.0 }
+      }
+    }
+  }
+
+  var tones = List<Tone>()
+  for index, owner in held.owners {
+    note = owner else continue
+    tones.push(Tone { note, wave: wave.of(animal.arms[index].outline()), pan: pan_of(index) })
+  }
+
+  tones
+}
+
+fn pan_of(index: ArmIndex) -> Share { 0.2 + 0.6 * F64(index) / F64(arm_count - 1) }

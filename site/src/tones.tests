@@ -1,0 +1,30 @@
+import ./touches
+
+fn rippling_unalike() -> Squid {
+  var animal = Squid()
+  for (index, at, strength) in [(1, 10, 0.5), (4, 25, 1.0), (7, 40, -0.7)] {
+    touches.flick(edit animal.arms[index], at, strength)
+  }
+
+  animal
+}
+
+// The weight at which a wave is furthest from zero.
+fn crest(tone: Tone) -> Int? {
+  tone.wave.find_where(level => level.abs() == wave.loudness(tone.wave))
+}
+
+test "each of four notes gets the shape of its own arm, from that arm's side" {
+  animal = rippling_unalike()
+  var held = Holds()
+  for note in [60, 50, 70, 40] { _ = held.hold(note, animal.motions()) }
+
+  playing = of(held, animal)
+  expect playing.map(tone => tone.note) == [40, 70, 60, 50]
+  expect playing[0].wave == wave.silence and playing[1..].map(crest) == [10, 25, 40]
+  expect playing.map(tone => tone.pan.to_fixed(2)) == ["0.20", "0.29", "0.54", "0.80"]
+}
+
+test "an arm that has no note isn't heard, however it ripples" {
+  expect of(Holds(), rippling_unalike()).is_empty()
+}
