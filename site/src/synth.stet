@@ -21,6 +21,9 @@ const headroom = 0.125
 
 pub type Share = F64 where 0.0 <= it <= 1.0
 
+type Samples = Int where 0 <= it <= cycle
+type GlideLength = Samples where it > 0
+
 data Voice {
   note: Note,
   // How far the voice moves through its cycle at each sample, which is its pitch.
@@ -28,8 +31,9 @@ data Voice {
   phase: Int = 0,
   from: Wave = wave.silence,
   to: Wave = wave.silence,
-  // How much of the way it has gone from one wave to the other.
-  glide: Share = 0.0,
+  // How many samples it takes to go from one wave to the other, and how many of them are left.
+  glide_length: GlideLength,
+  glide_left: Samples = 0,
   volume: Share = 0.0,
   pan: Share,
   is_held: Bool = true,
@@ -38,6 +42,10 @@ data Voice {
 pub type Synth { sample_rate: F64, voices: List<Voice> = [] }
   // A voice's pitch depends on its note and on nothing else.
   claim every voice in @voices { voice.stride == stride_of(voice.note, @sample_rate) }
+  // No glide has more than `glide_seconds` left.
+  claim every voice in @voices {
+    voice.glide_left <= voice.glide_length == glide_length_at(@sample_rate)
+  }
   // No two voices play the same note from the same arm.
   claim every i, a in @voices {
     every j, b in @voices { i == j or a.note != b.note or a.pan != b.pan }
@@ -88,6 +96,16 @@ pub fn Synth.play(edit self, tones: [Tone]) {
       and @voices[i].volume == before.volume
   }
 
+  // Sending the same wave again doesn't put off the end of a glide.
+  claim every i, before in old @voices {
+    @voices[i].to != before.to or @voices[i].glide_left == before.glide_left
+  }
+
+  // A note that starts on a still arm is silent from its first sample.
+  claim every i in old @voices.size..@voices.size {
+    not is_flat(@voices[i].to) or is_silent(@voices[i])
+  }
+
   for edit voice in @voices { voice.is_held = false }
 
   for done, tone in tones {
@@ -99,12 +117,28 @@ pub fn Synth.play(edit self, tones: [Tone]) {
       not voice.is_held or (any earlier in 0..done { sings(voice, tones[earlier]) })
     }
 
+    invariant @voices.size >= old @voices.size
+    invariant every i, before in old @voices {
+      @voices[i].is_held
+        or (identical(@voices[i].to, before.to) and @voices[i].glide_left == before.glide_left)
+    }
+
+    invariant every i, before in old @voices {
+      @voices[i].to != before.to or @voices[i].glide_left == before.glide_left
+    }
+
+    invariant every i in old @voices.size..@voices.size {
+      @voices[i].is_held and (not is_flat(@voices[i].to) or @voices[i].glide_left == 0)
+    }
+
     at = @voices.find_where(voice => voice.plays(tone)) else @voices.size
     if at == @voices.size {
       stride = stride_of(tone.note, @sample_rate)
-      @voices.push(Voice { note: tone.note, stride, pan: tone.pan })
+      glide_length = glide_length_at(@sample_rate)
+      @voices.push(Voice { note: tone.note, stride, glide_length, pan: tone.pan })
     }
 
+    prove at >= old @voices.size or not @voices[at].is_held
     @voices[at].follow(tone.wave)
     prove sings(@voices[at], tone)
   }
@@ -118,6 +152,14 @@ pub fn Synth.fill(edit self, edit block: [F32]) {
       == (any voice in old @voices { sings(voice, tone) })
   }
 
+  // Silent voices add nothing.
+  claim if (every voice in old @voices { is_silent(voice) }) { is_unchanged(block, old block) }
+
+  // Each voice reads on at its own steady rate, and its glide runs out.
+  claim every voice in @voices {
+    any before in old @voices { has_advanced(before, voice, block.size / 2) }
+  }
+
   for edit voice in @voices { voice.add_to(edit block, 1.0 / @sample_rate) }
 
   @voices.retain(voice => voice.is_held or voice.volume > 0.0)
@@ -125,6 +167,10 @@ pub fn Synth.fill(edit self, edit block: [F32]) {
 
 fn stride_of(note: Note, sample_rate: F64) -> Int {
   (notes.frequency(note) / sample_rate * F64(cycle)).round().to_int_clamped(0, cycle)
+}
+
+fn glide_length_at(sample_rate: F64) -> GlideLength {
+  (glide_seconds * sample_rate).round().to_int_clamped(1, cycle)
 }
 
 // A note that's let go and soon held again may be on another arm, and then it gets a new voice.
@@ -135,34 +181,75 @@ fn Voice.follow(edit self, latest: Wave) {
   claim @note == old @note and @stride == old @stride and @phase == old @phase
   claim @pan == old @pan and @volume == old @volume
   claim @is_held and identical(@to, latest)
+  claim @glide_length == old @glide_length
+  claim @glide_left == if latest == old @to { old @glide_left } else { @glide_length }
 
-  for weight in 0..weight_count { @from[weight] = @mix(@from[weight], @to[weight]) }
+  // Waves come faster than a glide ends, so if each one began a new glide, a still arm's voice
+  // would get ever quieter and never be silent.
+  if latest != @to {
+    for weight in 0..weight_count { @from[weight] = @mix(@from[weight], @to[weight]) }
+    @glide_left = @glide_length
+  }
 
   @to = latest
-  @glide = 0.0
   @is_held = true
 }
 
 fn Voice.add_to(edit self, edit block: [F32], sample_seconds: F64) {
   // The outline is read at one steady rate, whatever its shape.
-  claim @note == old @note and @stride == old @stride
-  claim @phase.floor_mod(cycle) == (old @phase + block.size / 2 * @stride).floor_mod(cycle)
-  claim @pan == old @pan and @is_held == old @is_held and identical(@to, old @to)
+  claim has_advanced(old self, self, block.size / 2)
+  claim if is_silent(old self) { is_unchanged(block, old block) }
 
-  (left, right) = ((@pan * pi / 2.0).cos(), (@pan * pi / 2.0).sin())
+  (left, right) = shares_of(@pan)
   swell = sample_seconds / if @is_held { attack_seconds } else { -release_seconds }
   for frame in 0..block.size / 2 {
-    sample = @sample() * @volume * @volume * headroom
-    block[2 * frame] += F32(sample * left)
-    block[2 * frame + 1] += F32(sample * right)
+    invariant if is_silent(old self) { is_silent(self) and is_unchanged(block, old block) }
+
+    sample = @sample()
+    block[2 * frame] = added(block[2 * frame], sample, @volume, left)
+    block[2 * frame + 1] = added(block[2 * frame + 1], sample, @volume, right)
     @phase = (@phase + @stride).floor_mod(cycle)
-    @glide = (@glide + sample_seconds / glide_seconds).clamp(0.0, 1.0)
+    @glide_left = max(@glide_left - 1, 0)
     @volume = (@volume + swell).clamp(0.0, 1.0)
   }
 }
 
+fn added(total: F32, sample: F64, volume: Share, side: Share) -> F32 {
+  claim if sample == 0.0 and is_a_level(total) { result == total }
+
+  total + F32(sample * volume * volume * headroom * side)
+}
+
+// How much of a voice goes to the left, and how much to the right.
+fn shares_of(pan: Share) -> (Share, Share) { ((pan * pi / 2.0).cos(), (pan * pi / 2.0).sin()) }
+
+// Whether `after` is the same voice, that many samples later.
+spec fn has_advanced(before: Voice, after: Voice, samples: Int) -> Bool {
+  after.note == before.note
+    and after.pan == before.pan
+    and after.is_held == before.is_held
+    and after.stride == before.stride
+    and after.glide_length == before.glide_length
+    and identical(after.to, before.to)
+    and after.phase.floor_mod(cycle) == (before.phase + samples * before.stride).floor_mod(cycle)
+    and after.glide_left == max(before.glide_left - samples, 0)
+}
+
+spec fn is_flat(levels: Wave) -> Bool {
+  every weight in 0..weight_count { levels[weight] == 0.0 }
+}
+
+// Whether a voice has a straight arm's wave, and nothing is left of an earlier one.
 spec fn is_silent(voice: Voice) -> Bool {
-  every weight in 0..weight_count { voice.from[weight] == 0.0 and voice.to[weight] == 0.0 }
+  is_flat(voice.to) and (voice.glide_left == 0 or is_flat(voice.from))
+}
+
+// Full volume is 1, so this leaves out no sample that means anything.
+spec fn is_a_level(sample: F32) -> Bool { -1e30 <= sample <= 1e30 }
+
+spec fn is_unchanged(block: [F32], before: [F32]) -> Bool {
+  block.size == before.size
+    and (every i in 0..block.size { not is_a_level(before[i]) or block[i] == before[i] })
 }
 
 fn Voice.sample(self) -> F64 {
@@ -187,4 +274,8 @@ fn Voice.level(self, step: Int) -> F64 {
   @mix(wave.level_at(@from, step), wave.level_at(@to, step))
 }
 
-fn Voice.mix(self, earlier: F64, later: F64) -> F64 { earlier * (1.0 - @glide) + later * @glide }
+fn Voice.mix(self, earlier: F64, later: F64) -> F64 {
+  if @glide_left == 0 { return later }
+  share = F64(@glide_left) / F64(@glide_length)
+  earlier * share + later * (1.0 - share)
+}

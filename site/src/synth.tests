@@ -93,6 +93,25 @@ test "a note whose arm has come to rest is exactly silent" {
   expect peak(listen(edit synth, 0.05)) == 0.0
 }
 
+test "it's silent as soon when the page keeps sending it the same still wave" {
+  var synth = sounding([Tone { note: a2, wave: sine(1), pan: 0.5 }])
+  var peaks = List<F64>()
+  for _ in 0..10 {
+    synth.play([Tone { note: a2, wave: wave.silence, pan: 0.5 }])
+    peaks.push(peak(listen(edit synth, 0.02)))
+  }
+
+  expect peaks[0] > 0.01 and peaks[1] > 0.01 and peak(peaks[2..]) == 0.0
+}
+
+test "a note on a still arm changes nothing in the sound of another" {
+  singing = Tone { note: a2, wave: sine(2), pan: 0.2 }
+  var alone = sounding([singing])
+  var together = sounding([Tone { note: a2 + 7, wave: wave.silence, pan: 0.8 }, singing])
+  heard = listen(edit together, 0.05)
+  expect peak(heard) > 0.1 and heard == listen(edit alone, 0.05)
+}
+
 test "a note that's let go fades out, and its voice is freed" {
   var synth = sounding([Tone { note: a2, wave: sine(1), pan: 0.5 }])
   synth.play([])
