@@ -143,3 +143,26 @@ test "a note that comes straight back on another arm is heard from that arm" {
   heard = listen(edit synth, 0.1)
   expect peak(left_of(heard)) < 1e-6 and peak(heard) > 0.1
 }
+
+test "every note is in tune to a hundredth of a hertz, at the usual sample rates" {
+  sample_rate = each(44_100.0, 48_000.0, 96_000.0)
+
+  // This is C2, and each semitone is the twelfth root of two higher.
+  var pitch = 65.406391
+  for note in 36..=76 {
+    var synth = Synth(sample_rate)
+    synth.play([Tone { note, wave: sine(1), pan: 0.0 }])
+    heard = left_of(listen(edit synth, 0.25))
+
+    // When the sound rises through zero, in samples, once it has swelled.
+    var rises = List<F64>()
+    for i in 6000..heard.size {
+      (before, after) = (heard[i - 1], heard[i])
+      if before < 0.0 <= after { rises.push(F64(i) - after / (after - before)) }
+    }
+
+    cycles = rises.size - 1
+    expect (F64(cycles) / (rises[cycles] - rises[0]) * sample_rate).is_near(pitch, 0.01)
+    pitch *= 1.0594630944
+  }
+}
