@@ -1,0 +1,123 @@
+// The notes that are held, and the computer keys that are holding some of them.
+import ./holds { Holds, arm_count }
+import ./notes { Note }
+
+type Motions = [Int; arm_count]
+
+pub type Piano {
+  pub readonly held: Holds = Holds(),
+  // The keys that are down, by their codes. Each remembers its note, since the octave may change
+  // before it comes up. Any other held note stays until it's let go.
+  typed: Map<Text, Note> = Map(),
+}
+  // The note of every key that's down has an arm.
+  claim every _, note in @typed { owns_an_arm(@held, note) }
+  // For as long as a note is held, it stays on the same arm.
+  claim every method except [key_down] { stay_put(old @held, @held) }
+
+spec fn owns_an_arm(held: Holds, note: Note) -> Bool {
+  any arm in 0..arm_count { held.owners[arm] == some(note) }
+}
+
+spec fn stay_put(before: Holds, after: Holds) -> Bool {
+  every arm in 0..arm_count {
+    if before.owners[arm] is some(note) and owns_an_arm(after, note) {
+      after.owners[arm] == some(note)
+    }
+  }
+}
+
+// Whether this key is down, and is the only one on this note.
+spec fn is_last_key(typed: Map<Text, Note>, code: Str, note: Note?) -> Bool {
+  note is not none
+    and typed.get(code) == note
+    and (every other, its_note in typed { other == code or some(its_note) != note })
+}
+
+pub fn Piano.new() -> Piano {
+  claim result.typed.is_empty()
+  claim every owner in result.held.owners { owner is none }
+
+  Piano {}
+}
+
+// Holds a note until it's released. Returns false if there's no arm for it.
+pub fn Piano.keep_on(edit self, note: Note, motions: Motions) -> Bool {
+  claim identical(@typed, old @typed)
+  claim result == owns_an_arm(@held, note)
+  claim is_given_an_arm(old @held, @held, note, motions)
+
+  @held.hold(note, motions)
+}
+
+// A note that had no arm takes the next one, if there is one, and nothing else changes.
+spec fn is_given_an_arm(before: Holds, after: Holds, note: Note, motions: Motions) -> Bool {
+  every arm in 0..arm_count {
+    is_taken = not owns_an_arm(before, note) and before.next_arm(motions) == some(arm)
+    after.owners[arm] == if is_taken { some(note) } else { before.owners[arm] }
+  }
+}
+
+// Lets go of a note, even if keys are down on it.
+pub fn Piano.release(edit self, note: Note) {
+  claim every arm in 0..arm_count {
+    @held.owners[arm]
+      == if old @held.owners[arm] == some(note) { none } else { old @held.owners[arm] }
+  }
+
+  claim every code, other in old @typed {
+    @typed.get(code) == if other == note { none } else { some(other) }
+  }
+
+  @held.release(note)
+  @typed.retain((_, other) => other != note)
+}
+
+// Holds a note until this key comes up. Returns false if there's no arm for it.
+pub fn Piano.key_down(edit self, code: Str, note: Note, motions: Motions) -> Bool {
+  claim result == owns_an_arm(@held, note)
+  claim @typed.get(code) == if result { some(note) } else { none }
+  claim every other, its_note in old @typed { other == code or @typed.get(other) == its_note }
+  claim every other, _ in @typed { other == code or (old @typed).has(other) }
+  claim if not (old @typed).has(code) { is_given_an_arm(old @held, @held, note, motions) }
+
+  // A key that goes down twice must have come up unheard. Only its own note can lose its arm.
+  claim every arm in 0..arm_count {
+    owner = old @held.owners[arm]
+    owner is none or @held.owners[arm] == owner or is_last_key(old @typed, code, owner)
+  }
+
+  @key_up(code)
+  if not @keep_on(note, motions) { return false }
+  @typed[code] = note
+  true
+}
+
+pub fn Piano.key_up(edit self, code: Str) {
+  claim not @typed.has(code)
+  claim every other, note in old @typed { other == code or @typed.get(other) == note }
+  claim every other, _ in @typed { (old @typed).has(other) }
+
+  // A note is let go just when the last of its keys comes up, so none is cut short or left stuck.
+  claim every arm in 0..arm_count {
+    owner = old @held.owners[arm]
+    @held.owners[arm] == if is_last_key(old @typed, code, owner) { none } else { owner }
+  }
+
+  note = @typed.swap_remove(code) else return
+  if not @typed.any((_, other) => other == note) { @held.release(note) }
+}
+
+pub fn Piano.lift_all_keys(edit self) {
+  claim @typed.is_empty()
+
+  // The notes that keys were holding are let go, and those that were kept on stay.
+  claim every arm in 0..arm_count {
+    owner = old @held.owners[arm]
+    was_typed = any _, note in old @typed { some(note) == owner }
+    @held.owners[arm] == if was_typed { none } else { owner }
+  }
+
+  for _, note in @typed { @held.release(note) }
+  @typed.clear()
+}

@@ -1,0 +1,61 @@
+// With ten notes and three keys, steps often meet on one note, and the arms can run out.
+type FewNotes = Note where 48 <= it < 58
+type Code = a | s | d
+type Step = down(Code, FewNotes) | up(Code) | toggle(FewNotes) | chord(from: FewNotes) | leave
+
+const motions = [5, 90, 0, 40, 90, 7, 0, 60]
+const liveliest_first = [1, 4, 7, 3, 5, 0, 2, 6]
+
+// A held note, with its arm and the keys that are down on it.
+data Sounding { note: Note, arm: Int, codes: List<Code> }
+
+fn model_hold(edit model: List<Sounding>, note: Note, codes: [Code]) -> Bool {
+  if model.find_where(it => it.note == note) is some(at) {
+    model[at].codes.extend(codes)
+    return true
+  }
+
+  arm = liveliest_first.first_where(arm => model.all(it => it.arm != arm)) else return false
+  model.push(Sounding { note, arm, codes })
+  true
+}
+
+fn model_lift(edit model: List<Sounding>, code: Code) {
+  model.retain(it => it.codes != [code])
+  for edit sounding in model { sounding.codes.retain(other => other != code) }
+}
+
+test "keys and clicks hold the same notes on the same arms as a plain list does" (
+  steps: List<Step>,
+) {
+  var piano = Piano(), model = List<Sounding>()
+  for step in steps {
+    match step {
+      :down(code, note) => {
+        model_lift(edit model, code)
+        expect piano.key_down(code.name, note, motions) == model_hold(edit model, note, [code])
+      }
+      :up(code) => {
+        model_lift(edit model, code)
+        piano.key_up(code.name)
+      }
+      :toggle(note) => if model.any(it => it.note == note) {
+        model.retain(it => it.note != note)
+        piano.release(note)
+      } else {
+        expect piano.keep_on(note, motions) == model_hold(edit model, note, [])
+      }
+      :chord(from) => for note in from..from + 6 {
+        expect piano.keep_on(note, motions) == model_hold(edit model, note, [])
+      }
+      :leave => {
+        model.retain(it => it.codes.is_empty())
+        piano.lift_all_keys()
+      }
+    }
+
+    for arm, owner in piano.held.owners {
+      expect owner == model.first_where(it => it.arm == arm)?.note
+    }
+  }
+}
