@@ -33,6 +33,7 @@ pub fn Holds.next_arm(self, motions: [Int; arm_count]) -> ArmIndex? {
     @owners[best] is none
       and (every arm in 0..arm_count { @owners[arm] is not none or motions[arm] <= motions[best] })
   }
+
   claim if result is some(best) {
     every arm in 0..best { @owners[arm] is not none or motions[arm] < motions[best] }
   }

@@ -17,28 +17,42 @@ data Faders { echo: GainNode, volume: GainNode }
 
 var faders: Faders? = none
 
-pub var has_failed = false
+// A browser that lacks what the sound needs always will, but one that refuses to start it, as a
+// phone does during a call, may agree at the next try.
+var is_unsupported = false
+var is_refused = false
+
+pub live has_failed = @is_unsupported or @is_refused
 
 // Later clicks and keys revive sound that a phone has interrupted.
 task wake_on_input {
   document.on_click(_ => wake())
   document.on_keydown(_ => wake())
-  await until @has_failed
+  await until @is_unsupported
 }
 
 action wake() {
   overlap if running
 
   if not window.supports("AudioContext") {
-    @has_failed = true
+    @is_unsupported = true
     return
   }
 
-  if @audio is none { @audio = AudioContext() }
-  context = @audio else return
-  if context.state != :running {
-    await context.resume() catch _ { @has_failed = true }
+  @is_refused = not await try_to_resume()
+}
+
+fn try_to_resume() -> Bool {
+  if @audio is none {
+    @audio = AudioContext() catch _ { return false }
   }
+
+  context = @audio else return false
+  if context.state != :running {
+    await context.resume() catch _ { return false }
+  }
+
+  true
 }
 
 task play {
@@ -47,7 +61,7 @@ task play {
   context = @audio else return
   rate = context.sample_rate
   var (node, kept) = await sound.keep(context, () => Synth(rate), Synth.fill, channels: 2) else {
-    @has_failed = true
+    @is_unsupported = true
     return
   }
 

@@ -1,0 +1,112 @@
+"""Opens the built page in Chromium, and taps its sound, for the scripts in this folder."""
+import contextlib, functools, http.server, json, os, shutil, subprocess, sys, tempfile, threading, time
+
+# This runs before the page, and copies whatever is sent to the loudspeakers into an analyser.
+TAP = """
+const connect = AudioNode.prototype.connect
+AudioNode.prototype.connect = function (target, ...rest) {
+  if (target instanceof AudioDestinationNode) {
+    window.ear = new AnalyserNode(this.context, { fftSize: 32768, smoothingTimeConstant: 0 })
+    connect.call(this, ear)
+  }
+  return connect.call(this, target, ...rest)
+}
+window.slide = (words, value) => {
+  const { control } = [...document.querySelectorAll("label")].find(it => it.innerText.includes(words))
+  control.value = value
+  control.dispatchEvent(new Event("input", { bubbles: true }))
+}
+window.peak = () => {
+  if (!window.ear) return 0
+  const samples = new Float32Array(ear.fftSize)
+  ear.getFloatTimeDomainData(samples)
+  return Math.max(...samples.map(Math.abs))
+}
+window.shareAtMultiplesOf = pitch => {
+  const decibels = new Float32Array(ear.frequencyBinCount)
+  ear.getFloatFrequencyData(decibels)
+  let near = 0, all = 0
+  decibels.forEach((level, bin) => {
+    const hertz = bin * ear.context.sampleRate / ear.fftSize, power = 10 ** (level / 10)
+    all += power
+    if (hertz > pitch / 2 && Math.abs(hertz - Math.round(hertz / pitch) * pitch) < 10) near += power
+  })
+  return near / all
+}
+"""
+
+
+class Browser:
+    """Just enough of the DevTools protocol, over a pipe."""
+
+    def __init__(self, program, profile, address):
+        command = 'exec "$@" 3<&0 4>&1 </dev/null >/dev/null 2>&1'
+        flags = ["--headless", "--no-sandbox", "--remote-debugging-pipe", "--window-size=900,700"]
+        self.process = subprocess.Popen(
+            ["sh", "-c", command, "sh", program, f"--user-data-dir={profile}", *flags],
+            stdin=subprocess.PIPE, stdout=subprocess.PIPE)
+        self.address, self.count, self.session = address, 0, {}
+        target = self.call("Target.createTarget", url="about:blank")
+        self.session = self.call("Target.attachToTarget", flatten=True, **target)
+
+    def call(self, method, **params):
+        self.count += 1
+        request = {"id": self.count, "method": method, "params": params, **self.session}
+        self.process.stdin.write(json.dumps(request).encode() + b"\0")
+        self.process.stdin.flush()
+        while True:
+            reply = json.loads(b"".join(iter(self.read_byte, b"\0")))
+            if reply.get("id") == self.count:
+                return reply["result"]
+
+    def read_byte(self):
+        return self.process.stdout.read(1) or sys.exit("Chromium has gone")
+
+    def ask(self, expression):
+        return self.call("Runtime.evaluate", expression=expression)["result"].get("value")
+
+    def wait_until(self, expression, what):
+        deadline = time.monotonic() + 45
+        while not self.ask(expression):
+            if time.monotonic() > deadline:
+                sys.exit(f"FAILED: {what}")
+            time.sleep(0.1)
+        print(f"ok: {what}")
+
+    def key(self, direction, letter):
+        self.call("Input.dispatchKeyEvent", type=direction, key=letter, code=f"Key{letter.upper()}",
+                  windowsVirtualKeyCode=ord(letter.upper()))
+
+    def load(self, setup=""):
+        """Loads the page afresh, and runs `setup` before it."""
+        self.call("Page.enable")
+        script = self.call("Page.addScriptToEvaluateOnNewDocument", source=f"{TAP};{setup}")
+        self.ask("window.isStale = true")
+        self.call("Page.navigate", url=self.address)
+        self.wait_until("!window.isStale && !!document.querySelector('.piano')", "the page loads")
+        self.call("Page.removeScriptToEvaluateOnNewDocument", **script)
+
+
+class QuietHandler(http.server.SimpleHTTPRequestHandler):
+    def log_message(self, *_):
+        pass
+
+
+@contextlib.contextmanager
+def open_browser():
+    program = os.environ.get("CHROME_PATH") or shutil.which("chromium")
+    if not program:
+        with open(os.environ["SKIP_FILE"], "w") as reason:
+            reason.write("This needs Chromium.")
+        sys.exit(0)
+
+    handler = functools.partial(QuietHandler, directory=os.environ["SITE"])
+    server = http.server.ThreadingHTTPServer(("127.0.0.1", 0), handler)
+    threading.Thread(target=server.serve_forever, daemon=True).start()
+    with tempfile.TemporaryDirectory(ignore_cleanup_errors=True) as profile:
+        browser = Browser(program, profile, f"http://127.0.0.1:{server.server_port}/")
+        try:
+            yield browser
+        finally:
+            browser.process.terminate()
+            browser.process.wait()
