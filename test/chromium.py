@@ -22,14 +22,15 @@ window.peak = () => {
   ear.getFloatTimeDomainData(samples)
   return Math.max(...samples.map(Math.abs))
 }
-window.shareAtMultiplesOf = pitch => {
+window.shareAtMultiplesOf = (...pitches) => {
   const decibels = new Float32Array(ear.frequencyBinCount)
   ear.getFloatFrequencyData(decibels)
   let near = 0, all = 0
   decibels.forEach((level, bin) => {
     const hertz = bin * ear.context.sampleRate / ear.fftSize, power = 10 ** (level / 10)
     all += power
-    if (hertz > pitch / 2 && Math.abs(hertz - Math.round(hertz / pitch) * pitch) < 10) near += power
+    const isNear = pitch => hertz > pitch / 2 && Math.abs(hertz - Math.round(hertz / pitch) * pitch) < 10
+    if (pitches.some(isNear)) near += power
   })
   return near / all
 }
