@@ -189,7 +189,6 @@ fn Squid.close_gaps(edit self) {
   // The arms from `first` to `pair` are already joined, so they turn as one.
   var first = 0
   for pair in 0..pair_count {
-    invariant @arms == old @arms and @contacts == old @contacts
     invariant 0 <= first <= pair
     invariant first == 0 or @contacts[first - 1] is not :clinging(_)
     invariant every done in 0..pair {

@@ -109,22 +109,13 @@ pub fn Synth.play(edit self, tones: [Tone]) {
   for edit voice in @voices { voice.is_held = false }
 
   for done, tone in tones {
-    invariant every earlier in 0..done {
-      any voice in @voices { sings(voice, tones[earlier]) }
-    }
-
     invariant every voice in @voices {
       not voice.is_held or (any earlier in 0..done { sings(voice, tones[earlier]) })
     }
 
-    invariant @voices.size >= old @voices.size
     invariant every i, before in old @voices {
       @voices[i].is_held
         or (identical(@voices[i].to, before.to) and @voices[i].glide_left == before.glide_left)
-    }
-
-    invariant every i, before in old @voices {
-      @voices[i].to != before.to or @voices[i].glide_left == before.glide_left
     }
 
     invariant every i in old @voices.size..@voices.size {
@@ -138,7 +129,6 @@ pub fn Synth.play(edit self, tones: [Tone]) {
       @voices.push(Voice { note: tone.note, stride, glide_length, pan: tone.pan })
     }
 
-    prove at >= old @voices.size or not @voices[at].is_held
     @voices[at].follow(tone.wave)
     prove sings(@voices[at], tone)
   }
@@ -203,8 +193,6 @@ fn Voice.add_to(edit self, edit block: [F32], sample_seconds: F64) {
   (left, right) = shares_of(@pan)
   swell = sample_seconds / if @is_held { attack_seconds } else { -release_seconds }
   for frame in 0..block.size / 2 {
-    invariant if is_silent(old self) { is_silent(self) and is_unchanged(block, old block) }
-
     sample = @sample()
     block[2 * frame] = added(block[2 * frame], sample, @volume, left)
     block[2 * frame + 1] = added(block[2 * frame + 1], sample, @volume, right)
