@@ -24,16 +24,20 @@ Press **Start a drone**, and sweep across the glowing arms.
 
 | Rule | Proved | Only tested |
 |-|-|-|
-| Each held note owns exactly one arm. | No note has two arms, and no arm has two notes. Holding or letting go of one note never moves another, and a note is refused only when no arm is free. | That keys and clicks hold and let go of the right notes. |
-| A new note takes the free arm with the most motion. | It does, given the arms' motions, and each of those is that arm's energy. | That the page passes it the present motions. |
-| A note's pitch stays fixed. | The rate at which a voice reads its wave depends only on its note. A new shape changes neither that rate nor the place that's being read. | That the rate is the note's true pitch, and that the sound repeats at that pitch while an arm is touched. |
-| A straight, still arm is silent. | An arm with no motion is straight. Its wave is zero throughout just when it's straight, and a voice whose waves are zero reads zero. | That each note is sent its own arm's wave, and what happens from there to the loudspeakers. An echo rings on for up to four seconds. |
+| Each held note owns exactly one arm. | No note has two arms, and no arm has two notes. Holding or letting go of one note never moves another, and a note is refused only when no arm is free. The note of every key that's down has an arm, and a key that comes up lets its note go just when it's the last key on it. | That the browser's keys and clicks are turned into the right notes. |
+| A new note takes the free arm with the most motion. | It does, given the arms' motions, and each of those is that arm's energy. A tie goes to the left. | That the page passes it the present motions. |
+| A note's wave is its own arm's outline. | The held notes make one tone each, with the wave of that note's arm. Given those tones, the synth has just one held voice for each, with that wave, and no other held voice. | That the wave has the outline's shape, that the samples follow the wave, and that the page keeps sending the synth the latest tones. |
+| A note's pitch stays fixed. | The rate at which a voice reads its wave depends only on its note. A new shape changes neither that rate nor the place that's being read. | That the rate is each note's true pitch, and that the sound repeats at that pitch while an arm is touched. |
+| A straight, still arm is silent. | An arm with no motion is straight, and its wave is zero throughout just when it's straight. A voice glides to a new wave in a fixed number of samples, however often that wave is sent again. Once it has glided to a zero wave, or if it started on one, it adds nothing to the synth's output. | That a glide takes 40 ms, that a note that's let go fades out, and what happens between the synth and the loudspeakers. An echo rings on for up to four seconds. |
 | An untouched ripple always dies down. | At each tick, the squid loses at least a fixed share of its motion, clinging or not, and so does each arm that clings to none. In the end exactly none is left. | That ticks go on, even in a hidden tab, and how many seconds it all takes. |
-| Arms cling until a tug separates them. | The passing of time never separates them. | When they cling, how much they trade, and what counts as a tug. |
+| Arms that touch can cling. | Two arms start to cling only at a place where their lower parts meet or cross, or when they're joined, which brings them together. If they meet at a tick they always do, unless they're shy after a tug. | How long they're shy, and how much of a ripple they trade. |
+| Arms cling until a tug separates them. | A pinching hand parts a pair just when it draws one of the two away from the other, by over two fifths of the gap between arms. Time, joining, the other tools and the fish never do, and nothing else on the page tugs but the link between two cards. After every tick, arms that were clinging are together at their knot, to within about a millionth of that gap. | That the pointer's place is turned into the right pull, and that the knot is drawn closed. A touch can open it until the next tick, which is 10 ms away. |
 
 It's also proved that no touch leaves an arm with more than a set amount of motion. That holds because each touch checks, and scales the arm down until it's under the limit.
 
-The drawing, the gestures and the layout are only tested. test/listen.py plays the built page in Chromium and measures its real output. The sound has been measured, but nobody has tuned it by ear.
+The proofs are about calls that return, so they don't rule out a panic, such as an overflow. Ranges, such as that of a flick's strength, are checked as the page runs wherever they aren't proved.
+
+The drawing, the gestures, the layout and the alert for a browser that won't start its sound are only tested. Most tests of the page need Chromium. So do the scripts in test/, which play the built page in it, measure its real output, and break its audio in five ways. They're skipped without it. The sound has been measured, but nobody has tuned it by ear.
 
 ## What the brief left open
 
@@ -42,6 +46,7 @@ The drawing, the gestures and the layout are only tested. test/listen.py plays t
 - **The outline is read down the arm and back up.** Read one way only, a traveling ripple bends the pitch.
 - **A straight arm is silent even if it leans,** so two clinging arms can come to rest together.
 - **Only neighbors cling,** at one place for each pair. After a tug they won't cling for eight seconds, unless you lead them together.
+- **If the browser won't start the sound,** the page says so. Where it only refused, as a phone does during a call, the next click or key tries again.
 
 ## The code
 
@@ -49,7 +54,7 @@ It's all in site/src.
 
 | Part | Files |
 |-|-|
-| The rules, which have no vars or views | `holds`, `springs`, `arm`, `touches`, `squid`, `wave`, `synth` |
+| The rules, which have no vars or views | `holds`, `piano`, `springs`, `arm`, `touches`, `squid`, `wave`, `tones`, `synth` |
 | Notes and gestures, which have none either | `notes`, `keys`, `chords`, `stage`, `hand`, `fish` |
 | The state | `sea`, `player`, `speaker` |
 | The views | `app`, `scene` with `paint_*`, `cards`, `hint`, `keyboard`, `toolbox`, `water` |
