@@ -175,3 +175,26 @@ test "arms that were tugged apart are shy for eight seconds, and then cling when
   squid.tick(linger)
   expect clinging_pairs(squid) == [2]
 }
+
+// The most that the weights move at any tick, while a hand keeps still at `target`. This leaves out
+// the springs, since the hand keeps those bent.
+fn shaking_under(edit squid: Squid, index: ArmIndex, at: Weight, target: Int, ticks: Int) -> Int {
+  var most = 0
+  for _ in 0..ticks {
+    squid.pinch(index, at, target)
+    squid.tick(4000)
+    most = max(most, squid.arms.sum(limb => limb.speeds.sum(speed => speed * speed)))
+  }
+
+  most
+}
+
+test "ripples die down under a hand that keeps still, halfway down an arm or just above a knot" {
+  (at, is_joined) = each((23, false), (34, true))
+  var squid = Squid()
+  if is_joined { squid.join(0) }
+  target = squid.places(0)[at] + gap / 5
+  at_first = shaking_under(edit squid, 0, at, target, 1000)
+  _ = shaking_under(edit squid, 0, at, target, 7000)
+  expect shaking_under(edit squid, 0, at, target, 1000) < at_first / 4
+}
