@@ -198,3 +198,28 @@ test "ripples die down under a hand that keeps still, halfway down an arm or jus
   _ = shaking_under(edit squid, 0, at, target, 7000)
   expect shaking_under(edit squid, 0, at, target, 1000) < at_first / 4
 }
+
+// In hundredths of a gap.
+type Reach = Int where -100 <= it <= 100
+
+test "a hand that keeps still never works the arms up, wherever it holds them" (
+  index: ArmIndex,
+  at: Weight,
+  reach: Reach,
+  joined: [Bool; pair_count],
+  flicked_at: Weight,
+  stiffened_at: Weight?,
+) {
+  set_time_limit(120s)
+  var squid = Squid()
+  for pair in 0..pair_count {
+    if joined[pair] { squid.join(pair) }
+  }
+
+  touches.flick(edit squid.arms[index], flicked_at, 1.0)
+  if stiffened_at is some(weight) { touches.stiffen(edit squid.arms[index], weight) }
+  target = squid.places(index)[at] + gap * reach / 100
+  at_first = shaking_under(edit squid, index, at, target, 1000)
+  _ = shaking_under(edit squid, index, at, target, 4000)
+  expect shaking_under(edit squid, index, at, target, 1000) < at_first
+}
