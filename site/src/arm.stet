@@ -1,5 +1,5 @@
 // One arm, which is a chain of weights and springs that hangs from an elbow and moves sideways.
-import ./springs { Linger, Stiffness, slack, square }
+import ./springs { Linger, Stiffness, inertia, slack, square }
 
 pub const weight_count = 48
 
@@ -42,6 +42,10 @@ pub fn Arm.outline(self) -> Outline {
 
   outline
 }
+
+// A weight's two springs take turns to pull on it, so a moving weight leaves one of them half a
+// tick behind. This is how far that shifts the outline further down, where nothing has moved.
+pub fn Arm.wobble(self, at: Weight) -> Int { -@speeds[..at].sum() * slack / inertia }
 
 // Lets one tick pass.
 pub fn Arm.tick(edit self, linger: Linger) {

@@ -15,7 +15,7 @@ pub type Stiffness = Int where slack <= it <= stiffest
 pub type Linger = Int where 400 <= it <= 4000
 
 // With this, a ripple takes between two and three seconds to run down a slack arm.
-const inertia = 11_000
+pub const inertia = 11_000
 
 // The thickness of the water, which smooths the finest ripples first.
 const smoothing = 700

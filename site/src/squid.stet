@@ -268,12 +268,18 @@ pub fn Squid.pinch(edit self, index: ArmIndex, at: Weight, target: Int) {
     if pull.abs() > tug_distance { @tug(pair) } else { ticks_to_arrive = 50 }
   }
 
+  // A hand that chased the wobble of its own arm, or of a knot nearby, would drive it like a swing.
+  steady_pull = pull + @arms[index].wobble(at)
+  if Pair.of(ahead) is some(pair) and @contacts[pair] is :clinging(knot) {
+    if (knot - at).abs() < touches.pinch_spread and pull.abs() < thickness { ticks_to_arrive = 50 }
+  }
+
   // An arm that's led back on purpose may cling again at once.
   if Pair.of(ahead) is some(pair) and @contacts[pair] is :shy(_) and pull.abs() > tug_distance / 4 {
     @contacts[pair] = :shy(0)
   }
 
-  touches.pinch(edit @arms[index], at, pull.clamp(-gap, gap) / ticks_to_arrive)
+  touches.pinch(edit @arms[index], at, steady_pull.clamp(-gap, gap) / ticks_to_arrive)
 
   // The elbow gives way until it does half of the reaching. Otherwise the arm would swing so far
   // when it's let go that it caught the arm on its other side. A pinch near the elbow gets less

@@ -206,16 +206,17 @@ test "a hand that keeps still never works the arms up, wherever it holds them" (
   index: ArmIndex,
   at: Weight,
   reach: Reach,
-  joined: [Bool; pair_count],
+  knots: [Sucker?; pair_count],
   flicked_at: Weight,
   stiffened_at: Weight?,
 ) {
   set_time_limit(120s)
   var squid = Squid()
   for pair in 0..pair_count {
-    if joined[pair] { squid.join(pair) }
+    if knots[pair] is some(weight) { squid.contacts[pair] = :clinging(weight) }
   }
 
+  squid.close_gaps()
   touches.flick(edit squid.arms[index], flicked_at, 1.0)
   if stiffened_at is some(weight) { touches.stiffen(edit squid.arms[index], weight) }
   target = squid.places(index)[at] + gap * reach / 100

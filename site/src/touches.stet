@@ -38,6 +38,9 @@ pub fn stroke(edit limb: Arm, from: Weight, to: Weight) {
   restrain(edit limb)
 }
 
+// The weights this near a pinch come part of the way, which leaves a corner and not a spike.
+pub const pinch_spread = 10
+
 // Holds one weight, and draws it sideways by `amount`, or as far as it will go.
 pub fn pinch(edit limb: Arm, at: Weight, amount: Int) {
   claim energy(limb) <= most_motion
@@ -46,10 +49,8 @@ pub fn pinch(edit limb: Arm, at: Weight, amount: Int) {
   reach = max(offset.abs(), min((at + 1) * gap / 9, gap))
   moved = (offset + amount).clamp(-reach, reach) - offset
 
-  // The weights nearby come part of the way, which leaves a corner and not a spike.
-  spread = 10
   for weight in 0..weight_count {
-    side = if weight <= at { min(spread, at + 1) } else { spread }
+    side = if weight <= at { min(pinch_spread, at + 1) } else { pinch_spread }
     shift(edit limb, weight, moved * max(0, side - (weight - at).abs()) / side)
   }
 
