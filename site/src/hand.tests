@@ -134,3 +134,27 @@ test "whatever three fingers do at once, knots are drawn closed, and the squid c
   animal.leave_alone(3500, 400)
   expect moving_arms(animal).is_empty()
 }
+
+// Moves a flicking hand steadily to `x`, as time passes, and counts the flicks that each arm gets.
+fn flicks_on_way(edit animal: Squid, edit finger: Hand, x: F64, ticks: Int) -> [Int; arm_count] {
+  from = copy finger.at
+  var flicks = [0; arm_count]
+  for tick in 1..=ticks {
+    before = copy animal.arms
+    to = Point { x: from.x + (x - from.x) * F64(tick) / F64(ticks), y: from.y }
+    finger.move(edit animal, area, to, finger.time + 0.01)
+    for index, limb in animal.arms {
+      if limb != before[index] { flicks[index] += 1 }
+    }
+
+    animal.tick(2400)
+  }
+
+  flicks
+}
+
+test "a sweep across two clinging arms flicks each of them once" {
+  var animal = Squid(), finger = Hand(:flick, Point { x: 10.0, y: 680.0 }, 0.0)
+  animal.join(3)
+  expect flicks_on_way(edit animal, edit finger, 940.0, 232) == [1; arm_count]
+}
