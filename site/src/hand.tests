@@ -158,3 +158,29 @@ test "a sweep across two clinging arms flicks each of them once" {
   animal.join(3)
   expect flicks_on_way(edit animal, edit finger, 940.0, 232) == [1; arm_count]
 }
+
+// Every arm hangs past these heights.
+type Height = Int where 280 <= it <= 700
+type Ticks = Int where 1 <= it <= 1200
+
+test "a sweep across the stage flicks no arm twice, however they ripple and cling" (
+  joined: [Bool; pair_count],
+  flicked_at: [Weight?; arm_count],
+  height: Height,
+  ticks: Ticks,
+  is_rightward: Bool,
+) {
+  set_time_limit(120s)
+  var animal = Squid()
+  for pair in 0..pair_count {
+    if joined[pair] { animal.join(pair) }
+  }
+
+  for index, place in flicked_at {
+    if place is some(weight) { touches.flick(edit animal.arms[index], weight, 1.0) }
+  }
+
+  (from, to) = if is_rightward { (-100.0, 1050.0) } else { (1050.0, -100.0) }
+  var finger = Hand(:flick, Point { x: from, y: F64(height) }, 0.0)
+  expect flicks_on_way(edit animal, edit finger, to, ticks).all(flicks => flicks <= 1)
+}
