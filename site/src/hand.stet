@@ -28,6 +28,12 @@ pub fn Tool.use_on(self, edit limb: Arm, at: Weight) {
   }
 }
 
+// A hand has to draw back by this share of a gap before it can flick an arm the same way again.
+const backswing = 0.25
+
+// Which way a hand flicked an arm, and where the hand was.
+data Flick { is_rightward: Bool, x: F64 }
+
 pub type Hand {
   pub readonly tool: Tool,
   pub readonly at: Point,
@@ -36,7 +42,7 @@ pub type Hand {
   // The weight that it's touching.
   pub readonly spot: Spot? = none,
   // A flick pushes an arm ahead of the hand, which mustn't flick it again as it catches up.
-  last_flick: (ArmIndex, Bool)? = none,
+  last_flicks: [Flick?; arm_count] = [none; arm_count],
 }
 
 // A hand that touches nothing until it moves.
@@ -51,7 +57,7 @@ pub fn Hand.press(edit self, edit animal: Squid, area: Stage) {
   match @tool {
     :flick => {
       is_rightward = @at.x <= area.point_of(animal, spot).x
-      @flick(edit animal, spot, is_rightward, tap_strength)
+      @flick(edit animal, spot, Flick { is_rightward, x: @at.x }, tap_strength)
     }
     :stroke => {
       (from, to) = (max(spot.weight - 4, 0), min(spot.weight + 4, weight_count - 1))
@@ -95,18 +101,23 @@ fn Hand.sweep(edit self, edit animal: Squid, area: Stage, to: Point, time: F64) 
   speed = across.abs() / area.spacing() / max(time - @time, 0.004)
   strength = min(softest_sweep + speed / fastest_sweep, 1.0)
   for index in 0..arm_count {
+    if @last_flicks[index] is some(last) {
+      behind = if last.is_rightward { last.x - to.x } else { to.x - last.x }
+      if behind > backswing * area.spacing() { @last_flicks[index] = none }
+    }
+
     spot = area.crossing(animal, index, @at, to) else continue
-    @flick(edit animal, spot, across > 0.0, strength)
+    @flick(edit animal, spot, Flick { is_rightward: across > 0.0, x: to.x }, strength)
   }
 }
 
-fn Hand.flick(edit self, edit animal: Squid, spot: Spot, is_rightward: Bool, strength: Strength) {
-  if @last_flick == (spot.arm, is_rightward) { return }
-  @last_flick = (spot.arm, is_rightward)
+fn Hand.flick(edit self, edit animal: Squid, spot: Spot, latest: Flick, strength: Strength) {
+  if @last_flicks[spot.arm]?.is_rightward == latest.is_rightward { return }
+  @last_flicks[spot.arm] = latest
   touches.flick(
     edit animal.arms[spot.arm],
     spot.weight,
-    if is_rightward { strength } else { -strength },
+    if latest.is_rightward { strength } else { -strength },
   )
 }
 

@@ -184,3 +184,13 @@ test "a sweep across the stage flicks no arm twice, however they ripple and clin
   var finger = Hand(:flick, Point { x: from, y: F64(height) }, 0.0)
   expect flicks_on_way(edit animal, edit finger, to, ticks).all(flicks => flicks <= 1)
 }
+
+test "a hand that goes back, across the arms or over their tops, flicks each one again" {
+  (height, on_way_back) = each((455.0, 1), (100.0, 0))
+  var animal = Squid(), finger = Hand(:flick, Point { x: 10.0, y: 455.0 }, 0.0)
+  _ = flicks_on_way(edit animal, edit finger, 940.0, 50)
+  finger.move(edit animal, area, Point { x: 940.0, y: height }, finger.time)
+  expect flicks_on_way(edit animal, edit finger, 10.0, 50) == [on_way_back; arm_count]
+  finger.move(edit animal, area, Point { x: 10.0, y: 455.0 }, finger.time)
+  expect flicks_on_way(edit animal, edit finger, 940.0, 50) == [1; arm_count]
+}
