@@ -194,3 +194,10 @@ test "a hand that goes back, across the arms or over their tops, flicks each one
   finger.move(edit animal, area, Point { x: 10.0, y: 455.0 }, finger.time)
   expect flicks_on_way(edit animal, edit finger, 940.0, 50) == [1; arm_count]
 }
+
+test "a slow sweep flicks an arm that swings to meet it" {
+  var animal = Squid(), finger = Hand(:flick, Point { x: 10.0, y: 450.0 }, 0.0)
+  for index in 0..arm_count { touches.flick(edit animal.arms[index], 10 + 4 * index, 1.0) }
+  animal.leave_alone(300, 2400)
+  expect flicks_on_way(edit animal, edit finger, 940.0, 930) == [1; arm_count]
+}
