@@ -163,7 +163,7 @@ test "a sweep across two clinging arms flicks each of them once" {
 type Height = Int where 280 <= it <= 700
 type Ticks = Int where 1 <= it <= 1200
 
-test "a sweep across the stage flicks no arm twice, however they ripple and cling" (
+test "a sweep across the stage flicks each arm just once, however they ripple and cling" (
   joined: [Bool; pair_count],
   flicked_at: [Weight?; arm_count],
   height: Height,
@@ -180,9 +180,9 @@ test "a sweep across the stage flicks no arm twice, however they ripple and clin
     if place is some(weight) { touches.flick(edit animal.arms[index], weight, 1.0) }
   }
 
-  (from, to) = if is_rightward { (-100.0, 1050.0) } else { (1050.0, -100.0) }
+  (from, to) = if is_rightward { (-200.0, 1150.0) } else { (1150.0, -200.0) }
   var finger = Hand(:flick, Point { x: from, y: F64(height) }, 0.0)
-  expect flicks_on_way(edit animal, edit finger, to, ticks).all(flicks => flicks <= 1)
+  expect flicks_on_way(edit animal, edit finger, to, ticks) == [1; arm_count]
 }
 
 test "a hand that goes back, across the arms or over their tops, flicks each one again" {
