@@ -31,6 +31,9 @@ pub fn Tool.use_on(self, edit limb: Arm, at: Weight) {
 // A hand has to draw back by this share of a gap before it can flick an arm the same way again.
 const backswing = 0.25
 
+// A finger that's at rest wanders by less than this many pixels, and that isn't a sweep.
+const tremble = 3.0
+
 // Which way a hand flicked an arm, and where the hand was.
 data Flick { is_rightward: Bool, x: F64 }
 
@@ -43,6 +46,8 @@ pub type Hand {
   pub readonly spot: Spot? = none,
   // A flick pushes an arm ahead of the hand, which mustn't flick it again as it catches up.
   last_flicks: [Flick?; arm_count] = [none; arm_count],
+  // How far it was to the right of each arm at its last move, since an arm may swing to meet it.
+  offsets: [F64; arm_count]? = none,
 }
 
 // A hand that touches nothing until it moves.
@@ -73,6 +78,7 @@ pub fn Hand.move(edit self, edit animal: Squid, area: Stage, to: Point, time: F6
   claim animal.contacts == (old animal).contacts
 
   match @tool {
+    :flick if (to.x - @at.x).hypot(to.y - @at.y) < tremble => return
     :flick => @sweep(edit animal, area, to, time)
     :stroke | :stiffen => @rub(edit animal, area, to)
     :pinch => {}
@@ -95,20 +101,28 @@ pub fn Hand.keep_hold(self, edit animal: Squid, area: Stage) {
   }
 }
 
-// Flicks each arm that lies between the hand and `to`.
+// Flicks each arm that the hand passes on its way to `to`.
 fn Hand.sweep(edit self, edit animal: Squid, area: Stage, to: Point, time: F64) {
   across = to.x - @at.x
   speed = across.abs() / area.spacing() / max(time - @time, 0.004)
   strength = min(softest_sweep + speed / fastest_sweep, 1.0)
+  before = @offsets else area.offsets(animal, @at)
+  after = area.offsets(animal, to)
   for index in 0..arm_count {
     if @last_flicks[index] is some(last) {
       behind = if last.is_rightward { last.x - to.x } else { to.x - last.x }
       if behind > backswing * area.spacing() { @last_flicks[index] = none }
     }
 
-    spot = area.crossing(animal, index, @at, to) else continue
-    @flick(edit animal, spot, Flick { is_rightward: across > 0.0, x: to.x }, strength)
+    is_rightward = after[index] > 0.0
+    has_overtaken_hand = if is_rightward { across < 0.0 } else { across > 0.0 }
+    if (before[index] > 0.0) == is_rightward or has_overtaken_hand { continue }
+    share = before[index] / (before[index] - after[index])
+    spot = area.spot_at_height(index, @at.y + (to.y - @at.y) * share) else continue
+    @flick(edit animal, spot, Flick { is_rightward, x: to.x }, strength)
   }
+
+  @offsets = area.offsets(animal, to)
 }
 
 fn Hand.flick(edit self, edit animal: Squid, spot: Spot, latest: Flick, strength: Strength) {

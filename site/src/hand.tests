@@ -201,3 +201,13 @@ test "a slow sweep flicks an arm that swings to meet it" {
   animal.leave_alone(300, 2400)
   expect flicks_on_way(edit animal, edit finger, 940.0, 930) == [1; arm_count]
 }
+
+test "a finger that only trembles doesn't flick the arm that swings past it" {
+  var animal = flicked(3, 20, 1.0), finger = Hand(:flick, Point { x: 428.0, y: 600.0 }, 0.0)
+  for tick in 0..2000 {
+    before = copy animal.arms
+    finger.move(edit animal, area, Point { x: 428.0 + F64(tick % 2), y: 600.0 }, F64(tick) / 100.0)
+    expect animal.arms == before
+    animal.tick(2400)
+  }
+}

@@ -68,19 +68,18 @@ pub fn Stage.spot_near(self, animal: Squid, point: Point) -> Spot? {
   nearest
 }
 
-// Where a straight path crosses an arm.
-pub fn Stage.crossing(self, animal: Squid, index: ArmIndex, from: Point, to: Point) -> Spot? {
-  (before, after) = (@right_of(animal, index, from), @right_of(animal, index, to))
-  if (before > 0.0) == (after > 0.0) { return none }
-  @spot_at_height(index, from.y + (to.y - from.y) * before / (before - after))
+// How far a point is to the right of each arm, or of its nearer end if it's above or below.
+pub fn Stage.offsets(self, animal: Squid, point: Point) -> [F64; arm_count] {
+  var offsets = [0.0; arm_count]
+  for index in 0..arm_count {
+    spot = Spot { arm: index, weight: @nearest_weight(index, point.y) }
+    offsets[index] = point.x - @point_of(animal, spot).x
+  }
+
+  offsets
 }
 
-// How far a point is to the right of an arm, or of its nearer end if it's above or below.
-fn Stage.right_of(self, animal: Squid, index: ArmIndex, point: Point) -> F64 {
-  point.x - @point_of(animal, Spot { arm: index, weight: @nearest_weight(index, point.y) }).x
-}
-
-fn Stage.spot_at_height(self, index: ArmIndex, y: F64) -> Spot? {
+pub fn Stage.spot_at_height(self, index: ArmIndex, y: F64) -> Spot? {
   weight = @nearest_weight(index, y)
   if (@y_of(index, weight) - y).abs() > 12.0 { return none }
   Spot { arm: index, weight }
