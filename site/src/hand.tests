@@ -211,3 +211,36 @@ test "a finger that only trembles doesn't flick the arm that swings past it" {
     animal.tick(2400)
   }
 }
+
+// Moves a pinching hand steadily to `x`, as time passes.
+fn draw_to(edit animal: Squid, edit finger: Hand, x: F64, ticks: Int) {
+  from = copy finger.at
+  for tick in 1..=ticks {
+    to = Point { x: from.x + (x - from.x) * F64(tick) / F64(ticks), y: from.y }
+    finger.move(edit animal, area, to, 0.0)
+    finger.keep_hold(edit animal, area)
+    animal.tick(2400)
+  }
+}
+
+fn pinching(edit animal: Squid, spot: Spot) -> Hand {
+  var finger = Hand(:pinch, area.point_of(animal, spot), 0.0)
+  finger.press(edit animal, area)
+  finger
+}
+
+fn tugged_apart(pair: Pair) -> Squid {
+  var animal = Squid()
+  animal.join(pair)
+  animal.tug(pair)
+  animal.leave_alone(200, 2400)
+  animal
+}
+
+test "arms that were tugged apart cling again when they're led together gently" {
+  var animal = tugged_apart(3)
+  var finger = pinching(edit animal, Spot { arm: 3, weight: 30 })
+  draw_to(edit animal, edit finger, 535.0, 200)
+  draw_to(edit animal, edit finger, 535.0, 1000)
+  expect animal.is_clinging(3)
+}
