@@ -244,3 +244,21 @@ test "arms that were tugged apart cling again when they're led together gently" 
   draw_to(edit animal, edit finger, 535.0, 1000)
   expect animal.is_clinging(3)
 }
+
+type LowerWeight = Weight where it >= 20
+
+test "at any pace, leading either arm to the other undoes a tug" (
+  pair: Pair,
+  is_rightward: Bool,
+  weight: LowerWeight,
+  ticks: Ticks,
+) {
+  set_time_limit(120s)
+  (led, other) = if is_rightward { (pair, pair + 1) } else { (pair + 1, pair) }
+  var animal = tugged_apart(pair)
+  var finger = pinching(edit animal, Spot { arm: led, weight })
+  x = area.elbow(other).x + if is_rightward { 10.0 } else { -10.0 }
+  draw_to(edit animal, edit finger, x, ticks)
+  draw_to(edit animal, edit finger, x, 200)
+  expect animal.is_clinging(pair)
+}
