@@ -1,7 +1,7 @@
 // Turns the path of a finger or a mouse into touches.
 import ./arm { Arm, Weight, gap, weight_count }
 import ./holds { ArmIndex, arm_count }
-import ./squid { Squid, keeps_clinging, pair_count }
+import ./squid { Pair, Squid, keeps_clinging, pair_count }
 import ./stage { Point, Spot, Stage }
 import ./touches { Strength }
 
@@ -34,6 +34,9 @@ const backswing = 0.25
 // A finger that's at rest wanders by less than this many pixels, and that isn't a sweep.
 const tremble = 3.0
 
+// A pinching hand leads its arm on purpose once it has moved by this share of a gap.
+const shortest_lead = 0.1
+
 // Which way a hand flicked an arm, and where the hand was.
 data Flick { is_rightward: Bool, x: F64 }
 
@@ -48,10 +51,12 @@ pub type Hand {
   last_flicks: [Flick?; arm_count] = [none; arm_count],
   // How far it was to the right of each arm at its last move, since an arm may swing to meet it.
   offsets: [F64; arm_count]? = none,
+  // Where it came down, or last led an arm to.
+  led_to: F64,
 }
 
 // A hand that touches nothing until it moves.
-pub fn Hand.new(tool: Tool, at: Point, time: F64) -> Hand { Hand { tool, at, time } }
+pub fn Hand.new(tool: Tool, at: Point, time: F64) -> Hand { Hand { tool, at, time, led_to: at.x } }
 
 // Touches the arm that's nearest, if any is within reach.
 pub fn Hand.press(edit self, edit animal: Squid, area: Stage) {
@@ -89,16 +94,24 @@ pub fn Hand.move(edit self, edit animal: Squid, area: Stage, to: Point, time: F6
 }
 
 // Call this before each tick, since a pinch goes on while the hand keeps still.
-pub fn Hand.keep_hold(self, edit animal: Squid, area: Stage) {
+pub fn Hand.keep_hold(edit self, edit animal: Squid, area: Stage) {
   // A hand can only part two arms by pinching one of them.
   claim every pair in 0..pair_count {
     keeps_clinging((old animal).contacts, animal.contacts, pair)
-      or (@tool == :pinch and @spot is some(spot) and pair <= spot.arm <= pair + 1)
+      or (old @tool == :pinch and old @spot is some(spot) and pair <= spot.arm <= pair + 1)
   }
 
-  if @tool == :pinch and @spot is some(spot) {
-    animal.pinch(spot.arm, spot.weight, area.place_at(@at.x))
+  if @tool != :pinch { return }
+  spot = @spot else return
+
+  // An arm that's led toward a neighbor may cling to it again at once, however slowly it's led.
+  if (@at.x - @led_to).abs() > shortest_lead * area.spacing() {
+    ahead = if @at.x > @led_to { spot.arm } else { spot.arm - 1 }
+    if Pair.of(ahead) is some(pair) { animal.end_shyness(pair) }
+    @led_to = @at.x
   }
+
+  animal.pinch(spot.arm, spot.weight, area.place_at(@at.x))
 }
 
 // Flicks each arm that the hand passes on its way to `to`.

@@ -122,7 +122,7 @@ test "whatever three fingers do at once, knots are drawn closed, and the squid c
     }
 
     for _ in 0..10 {
-      for _, finger in fingers { finger.keep_hold(edit animal, stage) }
+      for _, edit finger in fingers { finger.keep_hold(edit animal, stage) }
       contacts = copy animal.contacts
       animal.tick(400)
       for pair, contact in contacts {
@@ -261,4 +261,17 @@ test "at any pace, leading either arm to the other undoes a tug" (
   draw_to(edit animal, edit finger, x, ticks)
   draw_to(edit animal, edit finger, x, 200)
   expect animal.is_clinging(pair)
+}
+
+test "one pinch can tug an arm away, keep it shy while it rests, and lead it back" {
+  var animal = Squid()
+  animal.join(3)
+  var finger = pinching(edit animal, Spot { arm: 3, weight: 30 })
+  for (x, ticks) in [(405.0, 5), (405.0, 100), (408.0, 5), (408.0, 100)] {
+    draw_to(edit animal, edit finger, x, ticks)
+  }
+
+  expect animal.contacts[3] is :shy(500..=600)
+  draw_to(edit animal, edit finger, 535.0, 300)
+  expect animal.is_clinging(3)
 }

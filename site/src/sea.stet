@@ -96,7 +96,7 @@ pub fn catch_up() {
 }
 
 fn tick() {
-  for _, holding in @hands { holding.keep_hold(edit @animal, @area) }
+  for _, edit holding in @hands { holding.keep_hold(edit @animal, @area) }
   for edit swimmer in @shoal { swimmer.tick(edit @animal, @area) }
 
   @shoal.retain(swimmer => swimmer.progress() < 1.0)

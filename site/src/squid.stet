@@ -274,11 +274,6 @@ pub fn Squid.pinch(edit self, index: ArmIndex, at: Weight, target: Int) {
     if (knot - at).abs() < touches.pinch_spread and pull.abs() < thickness { ticks_to_arrive = 50 }
   }
 
-  // An arm that's led back on purpose may cling again at once.
-  if Pair.of(ahead) is some(pair) and @contacts[pair] is :shy(_) and pull.abs() > tug_distance / 4 {
-    @contacts[pair] = :shy(0)
-  }
-
   touches.pinch(edit @arms[index], at, steady_pull.clamp(-gap, gap) / ticks_to_arrive)
 
   // The elbow gives way until it does half of the reaching. Otherwise the arm would swing so far
@@ -286,6 +281,16 @@ pub fn Squid.pinch(edit self, index: ArmIndex, at: Weight, target: Int) {
   // help, or the tip would be flung across the stage.
   lever = max(at + 1, weight_count / 2)
   @leans[index] += @arms[index].outline()[at] * weight_count / lever / elbow_ticks
+}
+
+// Lets two arms that were tugged apart cling when they next meet.
+pub fn Squid.end_shyness(edit self, pair: Pair) {
+  claim every other in 0..pair_count {
+    is_ended = other == pair and old @contacts[pair] is :shy(_)
+    @contacts[other] == if is_ended { :shy(0) } else { old @contacts[other] }
+  }
+
+  if @contacts[pair] is :shy(_) { @contacts[pair] = :shy(0) }
 }
 
 // Separates two clinging arms. Each gets a ripple as the suckers let go.

@@ -103,6 +103,7 @@ test "arms that were tugged apart don't cling as they swing back, unless they're
   var left_alone = copy squid
   left_alone.leave_alone(790, linger)
   expect not left_alone.is_clinging(2)
+  squid.end_shyness(2)
   lead(edit squid, 2, 30, 3.5, 80)
   expect squid.is_clinging(2)
 }
