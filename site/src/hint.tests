@@ -1,5 +1,5 @@
 import test_tabs { BrowserTab, css, wait }
-import ./helpers { held_notes, open_page, open_still_page, rippling_arms, tap_arm }
+import ./helpers { held_notes, open_page, open_still_page, owners, rippling_arms, tap_arm }
 
 with test_tabs
 
@@ -53,4 +53,12 @@ test "a chord replaces what was held, in the keyboard's octave, and wakes still 
   tab.click("Octave down")
   tab.click("Dusk")
   expect held_notes(tab) == ["D2", "F2", "A2", "C3", "E3"] and rippling_arms(tab) == [0, 1, 2, 3, 4]
+}
+
+test "a note that's in the next chord too stays on its arm" {
+  set_time_limit(120s)
+  tab = open_still_page()
+  tab.click("A3")
+  tab.click("Fifths")
+  expect owners(tab)[..3] == ["A3 220 Hz", "D3 147 Hz", "D4 294 Hz"]
 }
