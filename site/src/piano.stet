@@ -73,6 +73,28 @@ pub fn Piano.release(edit self, note: Note) {
   @typed.retain((_, other) => other != note)
 }
 
+// Keeps just these notes on, and lets go of any others.
+pub fn Piano.keep_only(edit self, chord: [Note], motions: Motions) {
+  claim @typed.is_empty()
+  claim every arm in 0..arm_count {
+    if @held.owners[arm] is some(note) { chord.has(note) }
+  }
+
+  // None is left out while there's an arm for it.
+  claim every note in chord {
+    owns_an_arm(@held, note) or (every arm in 0..arm_count { @held.owners[arm] is not none })
+  }
+
+  // A note that was already held goes on from the same arm.
+  claim every arm in 0..arm_count {
+    if old @held.owners[arm] is some(note) and chord.has(note) { @held.owners[arm] == some(note) }
+  }
+
+  @typed.clear()
+  @held = Holds()
+  for note in chord { _ = @held.hold(note, motions) }
+}
+
 // Holds a note until this key comes up. Returns false if there's no arm for it.
 pub fn Piano.key_down(edit self, code: Str, note: Note, motions: Motions) -> Bool {
   claim result == owns_an_arm(@held, note)

@@ -30,8 +30,7 @@ pub fn release_all() { @keyboard = Piano() }
 
 // Holds just this chord's notes, and flicks their arms so that it's heard at once.
 pub fn play_chord(chord: Chord) {
-  release_all()
-  for note in chord.notes(@octave) { keep_on(note) }
+  @keyboard.keep_only(chord.notes(@octave), sea.motions)
   for index, owner in @held.owners {
     if owner is not none { sea.use_on(index, :flick) }
   }
