@@ -91,7 +91,10 @@ pub fn Piano.keep_only(edit self, chord: [Note], motions: Motions) {
   }
 
   @typed.clear()
-  @held = Holds()
+  for arm in 0..arm_count {
+    if @held.owners[arm] is some(note) and not chord.has(note) { @held.release(note) }
+  }
+
   for note in chord { _ = @held.hold(note, motions) }
 }
 
