@@ -103,3 +103,15 @@ test "Let go and Escape free every arm" {
   tab.press("escape")
   expect held_notes(tab).is_empty()
 }
+
+test "playing a drone's note by its letter leaves the drone as it was" {
+  tab = open_page()
+  tab.click("D3")
+  tab.click("A3")
+  tab.press("s")
+  tab.key_down("h")
+  tab.hide()
+  tab.show()
+  wait(100ms)
+  expect held_notes(tab).sorted() == ["A3", "D3"]
+}
