@@ -14,6 +14,18 @@ pub type Piano {
   claim every _, note in @typed { owns_an_arm(@held, note) }
   // For as long as a note is held, it stays on the same arm.
   claim every method except [key_down] { stay_put(old @held, @held) }
+  // A note that's kept on stays on, whatever the keys do, until it's let go on purpose.
+  claim every method except [release, keep_only] {
+    every arm in 0..arm_count {
+      if old @held.owners[arm] is some(note) and not is_typed(old @typed, note) {
+        @held.owners[arm] == some(note) and not is_typed(@typed, note)
+      }
+    }
+  }
+
+spec fn is_typed(typed: Map<Text, Note>, note: Note) -> Bool {
+  any _, its_note in typed { its_note == note }
+}
 
 spec fn owns_an_arm(held: Holds, note: Note) -> Bool {
   any arm in 0..arm_count { held.owners[arm] == some(note) }
