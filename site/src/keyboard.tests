@@ -25,11 +25,13 @@ test "a letter holds its note while it's down, however often it repeats" {
   expect held_notes(tab).is_empty()
 }
 
-test "Shift keeps a note on, and the same letter lets it go" {
+test "Shift keeps a note on, until the same letter is pressed with Shift again" {
   tab = open_page()
   tab.press("shift+s")
   expect held_notes(tab) == ["D3"]
   tab.press("s")
+  expect held_notes(tab) == ["D3"]
+  tab.press("shift+s")
   expect held_notes(tab).is_empty()
 }
 

@@ -6,11 +6,11 @@ type Motions = [Int; arm_count]
 
 pub type Piano {
   pub readonly held: Holds = Holds(),
-  // The keys that are down, by their codes. Each remembers its note, since the octave may change
-  // before it comes up. Any other held note stays until it's let go.
+  // The keys that are holding notes, by their codes. Each remembers its note, since the octave may
+  // change before it comes up. Any other held note is kept on.
   typed: Map<Text, Note> = Map(),
 }
-  // The note of every key that's down has an arm.
+  // The note that a key is holding has an arm.
   claim every _, note in @typed { owns_an_arm(@held, note) }
   // For as long as a note is held, it stays on the same arm.
   claim every method except [key_down] { stay_put(old @held, @held) }
@@ -110,10 +110,12 @@ pub fn Piano.keep_only(edit self, chord: [Note], motions: Motions) {
   for note in chord { _ = @held.hold(note, motions) }
 }
 
-// Holds a note until this key comes up. Returns false if there's no arm for it.
+// Holds a note until this key comes up, unless it's kept on already. Returns false if there's no
+// arm for it.
 pub fn Piano.key_down(edit self, code: Str, note: Note, motions: Motions) -> Bool {
   claim result == owns_an_arm(@held, note)
-  claim @typed.get(code) == if result { some(note) } else { none }
+  spec was_kept_on = owns_an_arm(old @held, note) and not is_typed(old @typed, note)
+  claim @typed.get(code) == if result and not was_kept_on { some(note) } else { none }
   claim every other, its_note in old @typed { other == code or @typed.get(other) == its_note }
   claim every other, _ in @typed { other == code or (old @typed).has(other) }
   claim if not (old @typed).has(code) { is_given_an_arm(old @held, @held, note, motions) }
@@ -125,6 +127,7 @@ pub fn Piano.key_down(edit self, code: Str, note: Note, motions: Motions) -> Boo
   }
 
   @key_up(code)
+  if @held.has(note) and not @typed.any((_, other) => other == note) { return true }
   if not @keep_on(note, motions) { return false }
   @typed[code] = note
   true

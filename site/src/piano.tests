@@ -1,17 +1,24 @@
 // With ten notes and three keys, steps often meet on one note, and the arms can run out.
 type FewNotes = Note where 48 <= it < 58
 type Code = a | s | d
-type Step = down(Code, FewNotes) | up(Code) | toggle(FewNotes) | chord(from: FewNotes) | leave
+
+type Step =
+  | down(Code, FewNotes)
+  | up(Code)
+  | toggle(FewNotes)
+  | more(from: FewNotes)
+  | chord(from: FewNotes)
+  | leave
 
 const motions = [5, 90, 0, 40, 90, 7, 0, 60]
 const liveliest_first = [1, 4, 7, 3, 5, 0, 2, 6]
 
-// A held note, with its arm and the keys that are down on it.
+// A held note, with its arm and the keys that are holding it. One that's kept on has none.
 data Sounding { note: Note, arm: Int, codes: List<Code> }
 
 fn model_hold(edit model: List<Sounding>, note: Note, codes: [Code]) -> Bool {
   if model.find_where(it => it.note == note) is some(at) {
-    model[at].codes.extend(codes)
+    if not model[at].codes.is_empty() { model[at].codes.extend(codes) }
     return true
   }
 
@@ -45,8 +52,15 @@ test "keys and clicks hold the same notes on the same arms as a plain list does"
       } else {
         expect piano.keep_on(note, motions) == model_hold(edit model, note, [])
       }
-      :chord(from) => for note in from..from + 6 {
+      :more(from) => for note in from..from + 6 {
         expect piano.keep_on(note, motions) == model_hold(edit model, note, [])
+      }
+      :chord(from) => {
+        chord: List<Note> = [from, from + 2, from + 5]
+        model.retain(it => chord.has(it.note))
+        for edit sounding in model { sounding.codes.clear() }
+        for note in chord { _ = model_hold(edit model, note, []) }
+        piano.keep_only(chord, motions)
       }
       :leave => {
         model.retain(it => it.codes.is_empty())
