@@ -50,11 +50,14 @@ class Browser:
         target = self.call("Target.createTarget", url="about:blank")
         self.session = self.call("Target.attachToTarget", flatten=True, **target)
 
-    def call(self, method, **params):
+    def send(self, method, **params):
         self.count += 1
         request = {"id": self.count, "method": method, "params": params, **self.session}
         self.process.stdin.write(json.dumps(request).encode() + b"\0")
         self.process.stdin.flush()
+
+    def call(self, method, **params):
+        self.send(method, **params)
         while True:
             reply = json.loads(b"".join(iter(self.read_byte, b"\0")))
             if reply.get("id") == self.count:
