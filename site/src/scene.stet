@@ -29,9 +29,15 @@ pub view Scene() {
     on.pointerup={sea.lift(event.id)}
     on.pointercancel={sea.lift(event.id)}
     on.pointerleave={@mouse = none}
-    on.contextmenu={sea.lift_all()}
+    on.contextmenu={answer_menu(event)}
     on.mount={await animate(element)}
   ></canvas>
+}
+
+// A mouse button that's let go over the browser's menu is never reported. But a finger or a pen
+// asks for that menu just by resting, and should keep its hold.
+fn answer_menu(event: PointerEvent) {
+  if event.touch or event.pen { event.prevent_default() } else { sea.lift_all() }
 }
 
 fn point_of(event: PointerEvent) -> Point { Point { x: event.x, y: event.y } }
