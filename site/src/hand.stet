@@ -18,6 +18,15 @@ const softest_sweep = 0.45
 // A sweep is as hard as it can be at this many arms a second.
 const fastest_sweep = 16.0
 
+// A hand has to draw back by this share of a gap before it can flick an arm the same way again.
+const backswing = 0.25
+
+// A finger that's at rest wanders by less than this many pixels, and that isn't a sweep.
+const tremble = 3.0
+
+// A pinching hand leads its arm on purpose once it has moved by this share of a gap.
+const shortest_lead = 0.1
+
 // A whole gesture in one step, for someone who presses a button and so traces no path.
 pub fn Tool.use_on(self, edit limb: Arm, at: Weight) {
   match self {
@@ -27,15 +36,6 @@ pub fn Tool.use_on(self, edit limb: Arm, at: Weight) {
     :stiffen => touches.stiffen(edit limb, at)
   }
 }
-
-// A hand has to draw back by this share of a gap before it can flick an arm the same way again.
-const backswing = 0.25
-
-// A finger that's at rest wanders by less than this many pixels, and that isn't a sweep.
-const tremble = 3.0
-
-// A pinching hand leads its arm on purpose once it has moved by this share of a gap.
-const shortest_lead = 0.1
 
 // Which way a hand flicked an arm, and where the hand was.
 data Flick { is_rightward: Bool, x: F64 }

@@ -242,10 +242,10 @@ fn Squid.touching_at(self, pair: Pair) -> Sucker? {
 }
 
 // Draws a pinched weight one tick's way toward the hand, which is at `target`. An arm that's drawn
-// away from one that it clings to resists, until the pull becomes a tug.
+// back from a knot resists, until the pull becomes a tug.
 pub fn Squid.pinch(edit self, index: ArmIndex, at: Weight, target: Int) {
-  // A tug draws one of the pair away from the other, by over two fifths of a gap. It always parts
-  // them, and no other pinch does.
+  // A tug draws the pair's left arm left, or its right arm right, by over two fifths of a gap, even
+  // below the knot, where they've crossed. It always parts them, and no other pinch does.
   claim every pair in 0..pair_count {
     lead = target - place(old self, index, at)
     is_tug = (index == pair and -5 * lead > 2 * gap) or (index == pair + 1 and 5 * lead > 2 * gap)
