@@ -42,7 +42,7 @@ Press **Start a drone**, and sweep across the glowing arms.
 | Arms that touch can cling. | Two arms start to cling only at a place where their lower parts meet or cross, or when they're joined, which brings them together. If they meet at a tick they always do, unless they're shy after a tug. | How long they're shy, that leading them together ends it, and how much of a ripple they trade. |
 | Arms cling until a tug separates them. | A pinching hand parts a pair just when it's to the left of the left arm that it holds, or to the right of the right one, by over two fifths of the gap between arms. Time, joining, the other tools and the fish never do by themselves, and nothing else on the page tugs but the link between two cards. After every tick, arms that were clinging are together at their knot, to within about a millionth of that gap. | That the pointer's place is turned into the right pull, and that the knot is drawn closed. A touch can open it until the next tick, which is 10 ms away. |
 
-It's also proved that no touch leaves an arm with more than a set amount of motion. That holds because each touch checks, and scales the arm down until it's under the limit.
+It's also proved that no touch leaves the arm that it touches with more than a set amount of motion. That holds because each touch checks, and scales the arm down until it's under the limit. An arm that's fed by the ones that it clings to can gather more.
 
 The proofs are about calls that return, so they don't rule out a panic, such as an overflow. Ranges, such as that of a flick's strength, are checked as the page runs wherever they aren't proved.
 
