@@ -275,3 +275,36 @@ test "one pinch can tug an arm away, keep it shy while it rests, and lead it bac
   draw_to(edit animal, edit finger, 535.0, 300)
   expect animal.is_clinging(3)
 }
+
+// Arms 4 and 5 of the page, which are 3 and 4 here, knotted at weight 36 and x = 475.
+fn knotted() -> Squid {
+  var animal = Squid()
+  animal.join(3)
+  animal
+}
+
+test "a trembling press beside a knot draws it over, and doesn't part it" {
+  aside = each(-50.0, 50.0)
+  var animal = knotted()
+  knot = area.point_of(animal, Spot { arm: 3, weight: 36 })
+  var finger = Hand(:pinch, Point { x: knot.x + aside, y: knot.y }, 0.0)
+  finger.press(edit animal, area)
+  for tick in 0..500 {
+    draw_to(edit animal, edit finger, knot.x + aside + [0.0, 2.0, 0.0, -2.0][tick % 4], 1)
+    expect animal.is_clinging(3)
+  }
+
+  for index in [3, 4] {
+    expect area.point_of(animal, Spot { arm: index, weight: 36 }).x.is_near(knot.x + aside, 15.0)
+  }
+}
+
+test "a join that swings an arm from under a still hand holds" {
+  weight = each(36, 46)
+  var animal = Squid()
+  var finger = pinching(edit animal, Spot { arm: 3, weight })
+  draw_to(edit animal, edit finger, 425.0, 20)
+  animal.join(3)
+  draw_to(edit animal, edit finger, 425.0, 500)
+  expect animal.contacts[3] == :clinging(36)
+}
