@@ -308,3 +308,47 @@ test "a join that swings an arm from under a still hand holds" {
   draw_to(edit animal, edit finger, 425.0, 500)
   expect animal.contacts[3] == :clinging(36)
 }
+
+// What can happen round some hands that are down, without their going anywhere.
+type Upset = press(Percent, Percent) | join(Pair) | flick(ArmIndex, Weight, Bool) | resize
+type Upsets = List<Upset> where it.size <= 12
+
+test "hands that keep still never part two arms, whatever happens round them" (
+  joined: [Bool; pair_count],
+  upsets: Upsets,
+) {
+  set_time_limit(120s)
+  var stage = area, animal = Squid(), fingers = List<Hand>()
+  for pair in 0..pair_count {
+    if joined[pair] { animal.join(pair) }
+  }
+
+  for upset in upsets {
+    match upset {
+      :press(across, down) => {
+        var finger = Hand(:pinch, point_in(stage, across, down), 0.0)
+        finger.press(edit animal, stage)
+        fingers.push(finger)
+      }
+      :join(pair) => animal.join(pair)
+      :flick(index, weight, is_rightward) => {
+        touches.flick(edit animal.arms[index], weight, if is_rightward { 1.0 } else { -1.0 })
+      }
+      :resize => stage = if stage == area { Stage { width: 360.0, height: 420.0 } } else { area }
+    }
+
+    for tick in 0..30 {
+      before = copy animal.contacts
+      for edit finger in fingers {
+        x = finger.at.x + if tick % 2 == 0 { 2.0 } else { -2.0 }
+        finger.move(edit animal, stage, Point { x, y: finger.at.y }, 0.0)
+        finger.keep_hold(edit animal, stage)
+      }
+
+      animal.tick(2400)
+      for pair, contact in before {
+        if contact is :clinging(_) { expect animal.contacts[pair] == contact }
+      }
+    }
+  }
+}
