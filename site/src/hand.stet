@@ -1,7 +1,7 @@
 // Turns the path of a finger or a mouse into touches.
 import ./arm { Arm, Weight, gap, weight_count }
 import ./holds { ArmIndex, arm_count }
-import ./squid { Pair, Squid, keeps_clinging, pair_count }
+import ./squid { Pair, Pinch, Squid, keeps_clinging, pair_count }
 import ./stage { Point, Spot, Stage }
 import ./touches { Strength }
 
@@ -27,6 +27,9 @@ const tremble = 3.0
 // A pinching hand leads its arm on purpose once it has moved by this share of a gap.
 const shortest_lead = 0.1
 
+// A pinching hand's move counts toward a tug for this many ticks, which is a second.
+const trail_ticks = 100
+
 // A whole gesture in one step, for someone who presses a button and so traces no path.
 pub fn Tool.use_on(self, edit limb: Arm, at: Weight) {
   match self {
@@ -39,6 +42,10 @@ pub fn Tool.use_on(self, edit limb: Arm, at: Weight) {
 
 // Which way a hand flicked an arm, and where the hand was.
 data Flick { is_rightward: Bool, x: F64 }
+
+// Where a pinching hand was, until it moved on this many ticks ago. This is in pixels, so that a
+// hand doesn't seem to move when the stage changes size.
+data Trace { x: F64, age: Int = 0 }
 
 pub type Hand {
   pub readonly tool: Tool,
@@ -53,6 +60,7 @@ pub type Hand {
   offsets: [F64; arm_count]? = none,
   // Where it came down, or last led an arm to.
   led_to: F64,
+  trail: List<Trace> = [],
 }
 
 // A hand that touches nothing until it moves.
@@ -86,7 +94,7 @@ pub fn Hand.move(edit self, edit animal: Squid, area: Stage, to: Point, time: F6
     :flick if (to.x - @at.x).hypot(to.y - @at.y) < tremble => return
     :flick => @sweep(edit animal, area, to, time)
     :stroke | :stiffen => @rub(edit animal, area, to)
-    :pinch => {}
+    :pinch => if @spot is not none { @trail.push(Trace { x: @at.x }) }
   }
 
   @at = to
@@ -101,6 +109,15 @@ pub fn Hand.keep_hold(edit self, edit animal: Squid, area: Stage) {
       or (old @tool == :pinch and old @spot is some(spot) and pair <= spot.arm <= pair + 1)
   }
 
+  // A hand that has kept within a tenth of a gap of where it is parts none, wherever the arms are.
+  spec is_still = every trace in old @trail {
+    10 * (area.place_at(trace.x) - area.place_at(old @at.x)).abs() <= gap
+  }
+
+  claim every pair in 0..pair_count {
+    if is_still { keeps_clinging((old animal).contacts, animal.contacts, pair) }
+  }
+
   if @tool != :pinch { return }
   spot = @spot else return
 
@@ -111,7 +128,11 @@ pub fn Hand.keep_hold(edit self, edit animal: Squid, area: Stage) {
     @led_to = @at.x
   }
 
-  animal.pinch(spot.arm, spot.weight, area.place_at(@at.x))
+  trail = @trail.map(trace => area.place_at(trace.x))
+  animal.pinch(spot.arm, spot.weight, Pinch { target: area.place_at(@at.x), trail })
+
+  for edit trace in @trail { trace.age += 1 }
+  @trail.retain(trace => trace.age < trail_ticks)
 }
 
 // Flicks each arm that the hand passes on its way to `to`.

@@ -352,3 +352,18 @@ test "hands that keep still never part two arms, whatever happens round them" (
     }
   }
 }
+
+test "a move counts toward a tug for a second, if it's over a tenth of a gap and the right way" {
+  (x, ticks, is_parted) =
+    each((414.0, 99, true), (414.0, 100, false), (416.0, 1, false), (436.0, 1, false))
+
+  var animal = Squid()
+  var finger = pinching(edit animal, Spot { arm: 3, weight: 36 })
+  draw_to(edit animal, edit finger, x, 1)
+  draw_to(edit animal, edit finger, x, ticks - 1)
+
+  // This swings the arm about half a gap to the right of the hand.
+  animal.join(3)
+  finger.keep_hold(edit animal, area)
+  expect animal.is_clinging(3) != is_parted
+}

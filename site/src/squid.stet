@@ -17,8 +17,10 @@ pub type Sucker = Weight where it >= first_sucker
 // Two arms touch when their middles are this close.
 const thickness = gap / 12
 
-// A pinch is a tug once the hand is this far ahead of the weight that it holds.
+// A pinch is a tug once the hand is this far ahead of the weight that it holds, and has itself
+// moved this far that way.
 const tug_distance = gap * 2 / 5
+const tug_movement = gap / 10
 
 // Arms that were tugged apart swing back, and this keeps them from clinging again when they do.
 const shy_ticks = 800
@@ -241,14 +243,34 @@ fn Squid.touching_at(self, pair: Pair) -> Sucker? {
   none
 }
 
-// Draws a pinched weight one tick's way toward the hand, which is at `target`. An arm that's drawn
-// back from a knot resists, until the pull becomes a tug.
-pub fn Squid.pinch(edit self, index: ArmIndex, at: Weight, target: Int) {
-  // A tug draws the pair's left arm left, or its right arm right, by over two fifths of a gap, even
-  // below the knot, where they've crossed. It always parts them, and no other pinch does.
+// A pinching hand, measured as `places` are.
+pub data Pinch {
+  target: Int,
+  // Where else it has been in the last second.
+  trail: List<Int> = [],
+}
+
+fn Pinch.has_moved(self, is_rightward: Bool) -> Bool {
+  way = if is_rightward { 1 } else { -1 }
+  @trail.any(earlier => way * (@target - earlier) > tug_movement)
+}
+
+// Whether the hand is over two fifths of a gap to one side of a weight, and has come over a tenth
+// of a gap that way. `way` is 1 for the right, and -1 for the left.
+spec fn yanks(hand: Pinch, weight_place: Int, way: Int) -> Bool {
+  5 * way * (hand.target - weight_place) > 2 * gap
+    and (any earlier in hand.trail { 10 * way * (hand.target - earlier) > gap })
+}
+
+// Draws a pinched weight one tick's way toward the hand. An arm that's drawn back from a knot
+// resists, until the pull becomes a tug.
+pub fn Squid.pinch(edit self, index: ArmIndex, at: Weight, hand: Pinch) {
+  // A tug yanks the pair's left arm left, or its right arm right, even below the knot, where
+  // they've crossed. It always parts them, and no other pinch does.
   claim every pair in 0..pair_count {
-    lead = target - place(old self, index, at)
-    is_tug = (index == pair and -5 * lead > 2 * gap) or (index == pair + 1 and 5 * lead > 2 * gap)
+    held = place(old self, index, at)
+    is_tug =
+      (index == pair and yanks(hand, held, -1)) or (index == pair + 1 and yanks(hand, held, 1))
     if is_tug { not @is_clinging(pair) } else { keeps_clinging(old @contacts, @contacts, pair) }
   }
 
@@ -260,12 +282,13 @@ pub fn Squid.pinch(edit self, index: ArmIndex, at: Weight, target: Int) {
     index == pair or index == pair + 1 or @contacts[pair] == old @contacts[pair]
   }
 
-  pull = target - @places(index)[at]
+  pull = hand.target - @places(index)[at]
+  is_tug = pull.abs() > tug_distance and hand.has_moved(is_rightward: pull > 0)
   (behind, ahead) = if pull > 0 { (index - 1, index) } else { (index, index - 1) }
 
   var ticks_to_arrive = 7
   if Pair.of(behind) is some(pair) and @is_clinging(pair) {
-    if pull.abs() > tug_distance { @tug(pair) } else { ticks_to_arrive = 50 }
+    if is_tug { @tug(pair) } else { ticks_to_arrive = 50 }
   }
 
   // A hand that chased the wobble of its own arm, or of a knot nearby, would drive it like a swing.

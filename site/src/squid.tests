@@ -4,7 +4,8 @@ const linger = 1500
 fn lead(edit squid: Squid, index: ArmIndex, at: Weight, gaps: F64, ticks: Int) {
   from = squid.places(index)[at]
   for tick in 1..=ticks {
-    squid.pinch(index, at, from + (touches.in_units(gaps) - from) * tick / ticks)
+    target = from + (touches.in_units(gaps) - from) * tick / ticks
+    squid.pinch(index, at, Pinch { target, trail: [from] })
     squid.tick(linger)
   }
 }
@@ -52,7 +53,7 @@ test "a pinch beside the elbow doesn't fling the tip" {
 
 test "the tops of two arms have no suckers" {
   var squid = Squid()
-  for _ in 0..10 { squid.pinch(2, 9, gap * 4) }
+  for _ in 0..10 { squid.pinch(2, 9, Pinch { target: gap * 4 }) }
   squid.tick(linger)
   expect squid.places(2)[9] > squid.places(3)[9] and clinging_pairs(squid).is_empty()
 }
@@ -122,9 +123,10 @@ test "an arm that clings on both sides is tugged only from the one that it's dra
   var squid = Squid()
   for pair in [2, 3] { squid.join(pair) }
   squid.leave_alone(100, linger)
-  squid.pinch(3, 30, squid.places(3)[30] + touches.in_units(gaps * 0.95))
+  trail: List<Int> = [squid.places(3)[30]]
+  squid.pinch(3, 30, Pinch { target: squid.places(3)[30] + touches.in_units(gaps * 0.95), trail })
   expect clinging_pairs(squid) == [2, 3]
-  squid.pinch(3, 30, squid.places(3)[30] + touches.in_units(gaps))
+  squid.pinch(3, 30, Pinch { target: squid.places(3)[30] + touches.in_units(gaps), trail })
   expect clinging_pairs(squid) == [left_clinging]
 }
 
@@ -182,7 +184,7 @@ test "arms that were tugged apart are shy for eight seconds, and then cling when
 fn shaking_under(edit squid: Squid, index: ArmIndex, at: Weight, target: Int, ticks: Int) -> Int {
   var most = 0
   for _ in 0..ticks {
-    squid.pinch(index, at, target)
+    squid.pinch(index, at, Pinch { target })
     squid.tick(4000)
     most = max(most, squid.arms.sum(limb => limb.speeds.sum(speed => speed * speed)))
   }
