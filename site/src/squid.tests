@@ -227,3 +227,25 @@ test "a hand that keeps still never works the arms up, wherever it holds them" (
   _ = shaking_under(edit squid, index, at, target, 4000)
   expect shaking_under(edit squid, index, at, target, 1000) < at_first
 }
+
+test "ripples die down under a still hand that strains at a knot, or holds one of many" {
+  set_time_limit(120s)
+  (index, at, reach, knots, flicked_at) = each(
+    (2, 30, 80, [36, 36, 0, 0, 0, 0, 0], 16),
+    (1, 20, 0, [20, 20, 20, 20, 0, 0, 0], 20),
+    (3, 28, 84, [0, 0, 0, 32, 0, 36, 36], 35),
+    (4, 20, 0, [29, 34, 30, 22, 23, 34, 38], 36),
+  )
+
+  var squid = Squid()
+  for pair, knot in knots {
+    if Sucker.of(knot) is some(weight) { squid.contacts[pair] = :clinging(weight) }
+  }
+
+  squid.close_gaps()
+  touches.flick(edit squid.arms[index], flicked_at, 1.0)
+  target = squid.places(index)[at] + gap * reach / 100
+  at_first = shaking_under(edit squid, index, at, target, 1000)
+  _ = shaking_under(edit squid, index, at, target, 20_000)
+  expect shaking_under(edit squid, index, at, target, 1000) < at_first / 10
+}
