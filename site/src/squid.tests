@@ -225,7 +225,9 @@ test "a hand that keeps still never works the arms up, wherever it holds them" (
   target = squid.places(index)[at] + gap * reach / 100
   at_first = shaking_under(edit squid, index, at, target, 1000)
   _ = shaking_under(edit squid, index, at, target, 4000)
-  expect shaking_under(edit squid, index, at, target, 1000) < at_first
+
+  // The water alone would leave about a twelfth.
+  expect shaking_under(edit squid, index, at, target, 1000) < at_first / 2
 }
 
 test "ripples die down under a still hand that strains at a knot, or holds one of many" {
