@@ -28,6 +28,9 @@ const shy_ticks = 800
 // About how long an elbow takes to turn, or to turn back.
 const elbow_ticks = 70
 
+// A still hand on a tangle takes this much from its ripples, as water with this `Linger` would.
+const tangle_linger = 2000
+
 pub type Contact = apart | clinging(Sucker) | shy(ticks: Int)
 pub type Contacts = [Contact; pair_count]
 
@@ -284,6 +287,7 @@ pub fn Squid.pinch(edit self, index: ArmIndex, at: Weight, hand: Pinch) {
 
   pull = hand.target - @places(index)[at]
   is_tug = pull.abs() > tug_distance and hand.has_moved(is_rightward: pull > 0)
+  is_still = not hand.has_moved(is_rightward: true) and not hand.has_moved(is_rightward: false)
   (behind, ahead) = if pull > 0 { (index - 1, index) } else { (index, index - 1) }
 
   var ticks_to_arrive = 7
@@ -294,9 +298,11 @@ pub fn Squid.pinch(edit self, index: ArmIndex, at: Weight, hand: Pinch) {
   // A hand that chased the wobble of its own arm, or of a knot nearby, would drive it like a swing.
   steady_pull = pull + @arms[index].wobble(at)
   if Pair.of(ahead) is some(pair) and @contacts[pair] is :clinging(knot) {
-    if (knot - at).abs() < touches.pinch_spread and pull.abs() < thickness { ticks_to_arrive = 50 }
+    is_nearby = (knot - at).abs() < touches.pinch_spread
+    if is_nearby and (is_still or pull.abs() < thickness) { ticks_to_arrive = 50 }
   }
 
+  if is_still { @calm_tangle(index) }
   touches.pinch(edit @arms[index], at, steady_pull.clamp(-gap, gap) / ticks_to_arrive)
 
   // The elbow gives way until it does half of the reaching. Otherwise the arm would swing so far
@@ -304,6 +310,18 @@ pub fn Squid.pinch(edit self, index: ArmIndex, at: Weight, hand: Pinch) {
   // help, or the tip would be flung across the stage.
   lever = max(at + 1, weight_count / 2)
   @leans[index] += @arms[index].outline()[at] * weight_count / lever / elbow_ticks
+}
+
+// A tangle is a row of arms that cling at different heights. Each knot rocks the others, and a hand
+// that holds one of the arms in place feeds that a little, however slowly it follows.
+fn Squid.calm_tangle(edit self, index: ArmIndex) {
+  claim @contacts == old @contacts
+
+  var first: Int = index, last: Int = index
+  while first > 0 and @is_clinging(first - 1) { first -= 1 }
+  while last < pair_count and @is_clinging(last) { last += 1 }
+  if @contacts[first..last].all(contact => contact == @contacts[first]) { return }
+  for edit limb in @arms[first..=last] { limb.fade(tangle_linger) }
 }
 
 // Lets two arms that were tugged apart cling when they next meet.

@@ -236,7 +236,9 @@ test "ripples die down under a still hand that strains at a knot, or holds one o
     (2, 30, 80, [36, 36, 0, 0, 0, 0, 0], 16),
     (1, 20, 0, [20, 20, 20, 20, 0, 0, 0], 20),
     (3, 28, 84, [0, 0, 0, 32, 0, 36, 36], 35),
+    (3, 28, 84, [0, 0, 0, 0, 0, 36, 36], 35),
     (4, 20, 0, [29, 34, 30, 22, 23, 34, 38], 36),
+    (0, 45, 27, [26, 22, 20, 35, 45, 38, 44], 19),
   )
 
   var squid = Squid()

@@ -45,7 +45,8 @@ pub const pinch_spread = 10
 pub fn pinch(edit limb: Arm, at: Weight, amount: Int) {
   claim energy(limb) <= most_motion
 
-  offset = limb.outline()[at]
+  // At the end of its reach, a hand that held the wobble in too would drive the arm like a swing.
+  offset = limb.outline()[at] - limb.wobble(at)
   reach = max(offset.abs(), min((at + 1) * gap / 9, gap))
   moved = (offset + amount).clamp(-reach, reach) - offset
 
