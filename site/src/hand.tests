@@ -226,6 +226,9 @@ fn draw_to(edit animal: Squid, edit finger: Hand, x: F64, ticks: Int) {
 fn pinching(edit animal: Squid, spot: Spot) -> Hand {
   var finger = Hand(:pinch, area.point_of(animal, spot), 0.0)
   finger.press(edit animal, area)
+
+  // At a knot, the other arm is just as near.
+  finger.spot = spot
   finger
 }
 
@@ -366,4 +369,62 @@ test "a move counts toward a tug for a second, if it's over a tenth of a gap and
   animal.join(3)
   finger.keep_hold(edit animal, area)
   expect animal.is_clinging(3) != is_parted
+}
+
+// Moves a pinching hand by some gaps, and keeps it there for two seconds.
+fn move_by(edit animal: Squid, edit finger: Hand, gaps: F64, ticks: Int) {
+  x = finger.at.x + gaps * area.spacing()
+  draw_to(edit animal, edit finger, x, ticks)
+  draw_to(edit animal, edit finger, x, 200)
+}
+
+fn yank(edit animal: Squid, spot: Spot, way: F64) {
+  var finger = pinching(edit animal, spot)
+  move_by(edit animal, edit finger, 0.8 * way, 10)
+}
+
+test "a yank at a knot, below it or just above it parts the arms either way" {
+  (index, weight, way) = (each(3, 4), each(33, 36, 46), each(-1.0, 1.0))
+  var animal = knotted()
+  yank(edit animal, Spot { arm: index, weight }, way)
+  expect not animal.is_clinging(3)
+  animal.leave_alone(500, 2400)
+  expect not animal.is_clinging(3)
+}
+
+test "higher up, only a yank toward the arm's own side parts them" {
+  (index, own_side) = each((3, -1.0), (4, 1.0))
+  (weight, way) = (each(18, 32), each(-1.0, 1.0))
+  var animal = knotted()
+  yank(edit animal, Spot { arm: index, weight }, way)
+  expect animal.is_clinging(3) == (way != own_side)
+}
+
+test "a gentle pull at a knot draws both arms along, either way" {
+  (index, way) = (each(3, 4), each(-1.0, 1.0))
+  var animal = knotted()
+  var finger = pinching(edit animal, Spot { arm: index, weight: 36 })
+  move_by(edit animal, edit finger, 0.5 * way, 400)
+  expect animal.contacts[3] == :clinging(36)
+  for drawn in [3, 4] {
+    expect area.point_of(animal, Spot { arm: drawn, weight: 36 }).x.is_near(finger.at.x, 15.0)
+  }
+}
+
+test "leading one arm into another doesn't part them by overshooting" {
+  var animal = Squid()
+  var finger = pinching(edit animal, Spot { arm: 3, weight: 40 })
+  draw_to(edit animal, edit finger, 535.0, 20)
+  draw_to(edit animal, edit finger, 535.0, 20)
+  knot = copy animal.contacts[3]
+  draw_to(edit animal, edit finger, 535.0, 1000)
+  expect knot is :clinging(_) and animal.contacts[3] == knot
+}
+
+test "each of an arm's two knots is judged by itself, so one yank may part both" {
+  (weight, keeps_left_knot) = each((18, true), (40, false))
+  var animal = knotted()
+  animal.join(2)
+  yank(edit animal, Spot { arm: 3, weight }, -1.0)
+  expect animal.is_clinging(2) == keeps_left_knot and not animal.is_clinging(3)
 }
