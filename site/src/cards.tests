@@ -57,3 +57,19 @@ test "an arm that's led to its neighbor clings until it's tugged away" {
   wait(1s)
   expect tab.count(css(".clinging")) == 0
 }
+
+test "a press beside a knot draws it over, and a yank from there parts it either way" {
+  set_time_limit(120s)
+  way = each(-1.0, 1.0)
+  tab = open_still_page()
+  tab.click("Pinch")
+  tab.click("Join arms 4 and 5")
+  tab.point_at(canvas, 394.0, 605.0)
+  tab.pointer_down()
+  wait(5s)
+  expect tab.name_of(css(".clinging")) == "Tug apart arms 4 and 5"
+  expect has_knot_at(tab, 398.0, 605.0) and not has_knot_at(tab, 440.0, 605.0)
+  tab.point_at(canvas, 394.0 + 74.0 * way, 605.0)
+  wait(2s)
+  expect tab.is_visible("Join arms 4 and 5")
+}

@@ -30,6 +30,9 @@ const shortest_lead = 0.1
 // A pinching hand's move counts toward a tug for this many ticks, which is a second.
 const trail_ticks = 100
 
+// A pinch that's up to this many weights above a knot has the knot, as one below it does.
+const knot_reach = 3
+
 // A whole gesture in one step, for someone who presses a button and so traces no path.
 pub fn Tool.use_on(self, edit limb: Arm, at: Weight) {
   match self {
@@ -61,6 +64,8 @@ pub type Hand {
   // Where it came down, or last led an arm to.
   led_to: F64,
   trail: List<Trace> = [],
+  // For each knot that it had when it took hold, how often that pair had been parted by then.
+  knots: [Int?; pair_count] = [none; pair_count],
 }
 
 // A hand that touches nothing until it moves.
@@ -69,6 +74,14 @@ pub fn Hand.new(tool: Tool, at: Point, time: F64) -> Hand { Hand { tool, at, tim
 // Touches the arm that's nearest, if any is within reach.
 pub fn Hand.press(edit self, edit animal: Squid, area: Stage) {
   claim animal.contacts == (old animal).contacts
+
+  // A new pinch has each knot that's there already, unless it's over three weights above it.
+  claim if old self == Hand(:pinch, @at, @time) and @spot is some(spot) {
+    every pair in 0..pair_count {
+      is_taken = animal.contacts[pair] is :clinging(knot) and knot - spot.weight <= 3
+      @knots[pair] == if is_taken { some(animal.partings[pair]) } else { none }
+    }
+  }
 
   spot = area.spot_near(animal, @at) else return
   @spot = spot
@@ -81,7 +94,11 @@ pub fn Hand.press(edit self, edit animal: Squid, area: Stage) {
       (from, to) = (max(spot.weight - 4, 0), min(spot.weight + 4, weight_count - 1))
       touches.stroke(edit animal.arms[spot.arm], from, to)
     }
-    :pinch => {}
+    :pinch => for pair, contact in animal.contacts {
+      if contact is :clinging(knot) and spot.weight >= knot - knot_reach {
+        @knots[pair] = animal.partings[pair]
+      }
+    }
     :stiffen => touches.stiffen(edit animal.arms[spot.arm], spot.weight)
   }
 }
@@ -118,21 +135,51 @@ pub fn Hand.keep_hold(edit self, edit animal: Squid, area: Stage) {
     if is_still { keeps_clinging((old animal).contacts, animal.contacts, pair) }
   }
 
+  // A pull away from an arm's own side only parts a knot that the hand has had all along.
+  claim every pair in 0..pair_count {
+    if old @spot is some(spot) and old @knots[pair] != (old animal).partings[pair] {
+      pull = area.place_at(old @at.x) - (old animal).places(spot.arm)[spot.weight]
+      is_toward_own_side = if spot.arm == pair { pull < 0 } else { pull > 0 }
+      is_toward_own_side or keeps_clinging((old animal).contacts, animal.contacts, pair)
+    }
+  }
+
   if @tool != :pinch { return }
   spot = @spot else return
 
-  // An arm that's led toward a neighbor may cling to it again at once, however slowly it's led.
-  if (@at.x - @led_to).abs() > shortest_lead * area.spacing() {
-    ahead = if @at.x > @led_to { spot.arm } else { spot.arm - 1 }
-    if Pair.of(ahead) is some(pair) { animal.end_shyness(pair) }
-    @led_to = @at.x
+  var pinch = Pinch {
+    target: area.place_at(@at.x),
+    trail: @trail.map(trace => area.place_at(trace.x)),
   }
 
-  trail = @trail.map(trace => area.place_at(trace.x))
-  animal.pinch(spot.arm, spot.weight, Pinch { target: area.place_at(@at.x), trail })
+  for pair in 0..pair_count { pinch.has_knot[pair] = @knots[pair] == animal.partings[pair] }
+
+  @lead(edit animal, area, spot.arm, pinch)
+  animal.pinch(spot.arm, spot.weight, pinch)
 
   for edit trace in @trail { trace.age += 1 }
   @trail.retain(trace => trace.age < trail_ticks)
+}
+
+// An arm that's led toward a neighbor may cling to it again at once, however slowly it's led.
+fn Hand.lead(edit self, edit animal: Squid, area: Stage, index: ArmIndex, pinch: Pinch) {
+  (moved, enough) = (@at.x - @led_to, shortest_lead * area.spacing())
+  for (side, is_rightward) in [(index - 1, false), (index, true)] {
+    pair = Pair.of(side) else continue
+    toward = if is_rightward { moved } else { -moved }
+    has_lost_knot = @knots[pair] is not none and not pinch.has_knot[pair]
+
+    // The yank that parts a knot may carry on toward the other arm. That leads nothing, until the
+    // hand has stopped or turned back.
+    if not has_lost_knot {
+      if toward > enough { animal.end_shyness(pair) }
+    } else if not pinch.has_moved(is_rightward) or toward < -enough {
+      @knots[pair] = none
+      @led_to = @at.x
+    }
+  }
+
+  if moved.abs() > enough { @led_to = @at.x }
 }
 
 // Flicks each arm that the hand passes on its way to `to`.

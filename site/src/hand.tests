@@ -556,3 +556,64 @@ test "a pinch parts just the arms that the rules say, whatever it and the links 
     }
   }
 }
+
+// The least hundredths of a gap that part a knot, if they're crossed in this many ticks.
+fn shortest_tug(spot: Spot, way: F64, ticks: Int) -> Int {
+  for hundredths in 0..200 by 2 {
+    var animal = knotted()
+    var finger = pinching(edit animal, spot)
+    draw_to(edit animal, edit finger, finger.at.x + way * F64(hundredths), ticks)
+    if not animal.is_clinging(3) { return hundredths }
+  }
+
+  panic("nothing parts them")
+}
+
+test "a knot is about as easy to tug one way as the other" {
+  (weight, ticks) = (each(33, 36, 46), each(10, 50))
+  spot = Spot { arm: 3, weight }
+  (left, right) = (shortest_tug(spot, -1.0, ticks), shortest_tug(spot, 1.0, ticks))
+  expect (left - right).abs() <= 2 and 40 < left < 80
+}
+
+test "two fingers can yank a knot's crossed tails away from each other" {
+  var animal = knotted()
+  var fingers = [3, 4].map(index => pinching(edit animal, Spot { arm: index, weight: 46 }))
+  for tick in 0..200 {
+    for order, edit finger in fingers {
+      x = finger.at.x + if order == 0 { 8.0 } else { -8.0 }
+      if tick < 10 {
+        finger.move(edit animal, area, Point { x, y: finger.at.y }, 0.0)
+      }
+
+      finger.keep_hold(edit animal, area)
+    }
+
+    animal.tick(2400)
+  }
+
+  expect animal.contacts[3] is :shy(600..=610)
+}
+
+test "after a yank toward the other arm, a hand that has stopped or turned back leads it again" {
+  (rest, back) = each((110, 0.0), (1, 15.0))
+  var animal = knotted()
+  var finger = pinching(edit animal, Spot { arm: 3, weight: 36 })
+  for (x, ticks) in [(530.0, 5), (530.0, rest), (530.0 - back, 1), (533.0 - back, 1)] {
+    draw_to(edit animal, edit finger, x, ticks)
+  }
+
+  expect animal.contacts[3] is :shy(600..=800)
+  draw_to(edit animal, edit finger, 560.0, 10)
+  expect animal.contacts[3] is not :shy(1..=800)
+}
+
+test "a pinch that has yanked a knot apart can lead the arms together, and overshoot" {
+  var animal = knotted()
+  var finger = pinching(edit animal, Spot { arm: 3, weight: 36 })
+  for (gaps, ticks) in [(0.8, 10), (-1.3, 100)] { move_by(edit animal, edit finger, gaps, ticks) }
+
+  expect not animal.is_clinging(3)
+  move_by(edit animal, edit finger, 1.5, 20)
+  expect animal.is_clinging(3)
+}

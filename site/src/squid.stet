@@ -38,6 +38,8 @@ pub type Contacts = [Contact; pair_count]
 pub type Squid {
   pub arms: [Arm; arm_count] = [Arm {}; arm_count],
   pub readonly contacts: Contacts = [:apart; pair_count],
+  // How often each pair has been tugged apart, by which a hand can tell a new knot from an old one.
+  pub readonly partings: [Int; pair_count] = [0; pair_count],
   // How far each arm's tip is swung to the right, by a turn of the elbow. That lets two straight
   // arms stay together, and since it bends nothing, it makes no sound.
   leans: [Int; arm_count] = [0; arm_count],
@@ -45,6 +47,13 @@ pub type Squid {
   // Nothing but a tug separates two arms, and `pinch` says when it's one.
   claim every method except [pinch, tug] {
     every pair in 0..pair_count { keeps_clinging(old @contacts, @contacts, pair) }
+  }
+  // Each parting is counted, and nothing else is.
+  claim every method {
+    every pair in 0..pair_count {
+      has_parted = old @contacts[pair] is :clinging(_) and @contacts[pair] is not :clinging(_)
+      @partings[pair] == old @partings[pair] + if has_parted { 1 } else { 0 }
+    }
   }
 
 // A squid whose arms hang straight, still and apart.
@@ -251,9 +260,11 @@ pub data Pinch {
   target: Int,
   // Where else it has been in the last second.
   trail: List<Int> = [],
+  // For each pair, whether the hand took hold at or below its knot, or just above.
+  has_knot: [Bool; pair_count] = [false; pair_count],
 }
 
-fn Pinch.has_moved(self, is_rightward: Bool) -> Bool {
+pub fn Pinch.has_moved(self, is_rightward: Bool) -> Bool {
   way = if is_rightward { 1 } else { -1 }
   @trail.any(earlier => way * (@target - earlier) > tug_movement)
 }
@@ -265,15 +276,16 @@ spec fn yanks(hand: Pinch, weight_place: Int, way: Int) -> Bool {
     and (any earlier in hand.trail { 10 * way * (hand.target - earlier) > gap })
 }
 
-// Draws a pinched weight one tick's way toward the hand. An arm that's drawn back from a knot
+// Draws a pinched weight one tick's way toward the hand. A knot that can be tugged that way
 // resists, until the pull becomes a tug.
 pub fn Squid.pinch(edit self, index: ArmIndex, at: Weight, hand: Pinch) {
-  // A tug yanks the pair's left arm left, or its right arm right, even below the knot, where
-  // they've crossed. It always parts them, and no other pinch does.
+  // A tug yanks one of the pair toward its own side, or either way if the hand has their knot. It
+  // always parts them, and no other pinch does.
   claim every pair in 0..pair_count {
     held = place(old self, index, at)
-    is_tug =
-      (index == pair and yanks(hand, held, -1)) or (index == pair + 1 and yanks(hand, held, 1))
+    own_side = if index == pair { -1 } else { 1 }
+    is_tug = pair <= index <= pair + 1
+      and (yanks(hand, held, own_side) or (hand.has_knot[pair] and yanks(hand, held, -own_side)))
     if is_tug { not @is_clinging(pair) } else { keeps_clinging(old @contacts, @contacts, pair) }
   }
 
@@ -292,6 +304,10 @@ pub fn Squid.pinch(edit self, index: ArmIndex, at: Weight, hand: Pinch) {
 
   var ticks_to_arrive = 7
   if Pair.of(behind) is some(pair) and @is_clinging(pair) {
+    if is_tug { @tug(pair) } else { ticks_to_arrive = 50 }
+  }
+
+  if Pair.of(ahead) is some(pair) and @is_clinging(pair) and hand.has_knot[pair] {
     if is_tug { @tug(pair) } else { ticks_to_arrive = 50 }
   }
 
@@ -341,6 +357,7 @@ pub fn Squid.tug(edit self, pair: Pair) {
 
   :clinging(at) = @contacts[pair] else return
   @contacts[pair] = :shy(shy_ticks)
+  @partings[pair] += 1
   touches.flick(edit @arms[pair], at, -0.4)
   touches.flick(edit @arms[pair + 1], at, 0.4)
 }

@@ -115,7 +115,7 @@ test "once they're apart and still, arms hang straight down again" {
   squid.leave_alone(50, linger)
   squid.tug(4)
   squid.leave_alone(9000, linger)
-  expect squid == Squid()
+  expect squid == Squid { partings: [0, 0, 0, 0, 1, 0, 0] }
 }
 
 test "an arm that clings on both sides is tugged only from the one that it's drawn away from" {
@@ -179,12 +179,12 @@ test "arms that were tugged apart are shy for eight seconds, and then cling when
   expect clinging_pairs(squid) == [2]
 }
 
-// The most that the weights move at any tick, while a hand keeps still at `target`. This leaves out
-// the springs, since the hand keeps those bent.
-fn shaking_under(edit squid: Squid, index: ArmIndex, at: Weight, target: Int, ticks: Int) -> Int {
+// The most that the weights move at any tick, while a hand keeps still. This leaves out the
+// springs, since the hand keeps those bent.
+fn shaking_under(edit squid: Squid, index: ArmIndex, at: Weight, hand: Pinch, ticks: Int) -> Int {
   var most = 0
   for _ in 0..ticks {
-    squid.pinch(index, at, Pinch { target })
+    squid.pinch(index, at, hand)
     squid.tick(4000)
     most = max(most, squid.arms.sum(limb => limb.speeds.sum(speed => speed * speed)))
   }
@@ -196,10 +196,10 @@ test "ripples die down under a hand that keeps still, halfway down an arm or jus
   (at, is_joined) = each((23, false), (34, true))
   var squid = Squid()
   if is_joined { squid.join(0) }
-  target = squid.places(0)[at] + gap / 5
-  at_first = shaking_under(edit squid, 0, at, target, 1000)
-  _ = shaking_under(edit squid, 0, at, target, 7000)
-  expect shaking_under(edit squid, 0, at, target, 1000) < at_first / 4
+  hand = Pinch { target: squid.places(0)[at] + gap / 5 }
+  at_first = shaking_under(edit squid, 0, at, hand, 1000)
+  _ = shaking_under(edit squid, 0, at, hand, 7000)
+  expect shaking_under(edit squid, 0, at, hand, 1000) < at_first / 4
 }
 
 // In hundredths of a gap.
@@ -212,6 +212,7 @@ test "a hand that keeps still never works the arms up, wherever it holds them" (
   knots: [Sucker?; pair_count],
   flicked_at: Weight,
   stiffened_at: Weight?,
+  has_knot: [Bool; pair_count],
 ) {
   set_time_limit(120s)
   var squid = Squid()
@@ -222,12 +223,12 @@ test "a hand that keeps still never works the arms up, wherever it holds them" (
   squid.close_gaps()
   touches.flick(edit squid.arms[index], flicked_at, 1.0)
   if stiffened_at is some(weight) { touches.stiffen(edit squid.arms[index], weight) }
-  target = squid.places(index)[at] + gap * reach / 100
-  at_first = shaking_under(edit squid, index, at, target, 1000)
-  _ = shaking_under(edit squid, index, at, target, 4000)
+  hand = Pinch { target: squid.places(index)[at] + gap * reach / 100, has_knot }
+  at_first = shaking_under(edit squid, index, at, hand, 1000)
+  _ = shaking_under(edit squid, index, at, hand, 4000)
 
   // The water alone would leave about a twelfth.
-  expect shaking_under(edit squid, index, at, target, 1000) < at_first / 2
+  expect shaking_under(edit squid, index, at, hand, 1000) < at_first / 2
 }
 
 test "ripples die down under a still hand that strains at a knot, or holds one of many" {
@@ -248,8 +249,8 @@ test "ripples die down under a still hand that strains at a knot, or holds one o
 
   squid.close_gaps()
   touches.flick(edit squid.arms[index], flicked_at, 1.0)
-  target = squid.places(index)[at] + gap * reach / 100
-  at_first = shaking_under(edit squid, index, at, target, 1000)
-  _ = shaking_under(edit squid, index, at, target, 20_000)
-  expect shaking_under(edit squid, index, at, target, 1000) < at_first / 10
+  hand = Pinch { target: squid.places(index)[at] + gap * reach / 100 }
+  at_first = shaking_under(edit squid, index, at, hand, 1000)
+  _ = shaking_under(edit squid, index, at, hand, 20_000)
+  expect shaking_under(edit squid, index, at, hand, 1000) < at_first / 10
 }
