@@ -1,5 +1,5 @@
 import test_tabs { css, wait }
-import ./helpers { held_notes, open_page, owners }
+import ./helpers { canvas, held_notes, open_page, owners }
 
 with test_tabs
 
@@ -116,4 +116,15 @@ test "playing a drone's note by its letter leaves the drone as it was" {
   tab.show()
   wait(100ms)
   expect held_notes(tab).sorted() == ["A3", "D3"]
+}
+
+test "a right click lets go of a letter's note, and leaves a kept one on its arm" {
+  target = each(canvas, css(".controls h2", text: "Hold notes"))
+  tab = open_page()
+  tab.click("D3")
+  drone = owners(tab).find("D3 147 Hz")
+  tab.key_down("a")
+  expect held_notes(tab).sorted() == ["C3", "D3"]
+  tab.right_click(target)
+  expect held_notes(tab) == ["D3"] and owners(tab).find("D3 147 Hz") == drone
 }
