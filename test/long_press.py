@@ -1,5 +1,5 @@
 #!/usr/bin/env python3
-"""Rests a finger on an arm until Chromium calls that a long press, and then leads the arm away."""
+"""Rests a finger on an arm until Chromium calls that a long press, which must let go of nothing."""
 import sys
 
 sys.dont_write_bytecode = True
@@ -11,6 +11,19 @@ def finger(browser, event, x):
     browser.send("Input.dispatchMouseEvent", type=event, x=x, y=500, button="left", clickCount=1)
 
 
+def call_for_menu(browser, pointer, selector):
+    browser.ask(f"""document.querySelector('{selector}').dispatchEvent(new PointerEvent(
+        'contextmenu', {{ pointerType: '{pointer}', bubbles: true, cancelable: true }}))""")
+
+
+def expect_notes(browser, notes, what):
+    """Waits for two frames first, so that a note that's let go has left the piano."""
+    browser.ask("window.isDrawn = false;"
+                "requestAnimationFrame(() => requestAnimationFrame(() => isDrawn = true))")
+    browser.wait_until(f"""isDrawn && [...document.querySelectorAll('.piano [aria-pressed=true]')]
+        .map(key => key.ariaLabel).join() == '{notes}'""", what)
+
+
 with open_browser() as browser:
     browser.call("Emulation.setDeviceMetricsOverride",
                  width=1280, height=800, deviceScaleFactor=1, mobile=False)
@@ -18,6 +31,9 @@ with open_browser() as browser:
     browser.call("Emulation.setEmitTouchEventsForMouse", enabled=True, configuration="mobile")
     browser.ask("document.querySelector('[aria-label=Pinch]').click()")
     browser.wait_until("document.querySelector('canvas.tool-pinch')?.width == 880", "it's painted")
+    browser.ask("document.querySelector('[aria-label=D3]').click()")
+    browser.key("keyDown", "a")
+    expect_notes(browser, "C3,D3", "a letter holds one note, and another is kept on")
 
     # The fourth arm hangs at 794, and the fifth at 886.
     finger(browser, "mousePressed", 794)
@@ -25,3 +41,12 @@ with open_browser() as browser:
     finger(browser, "mouseMoved", 910)
     browser.wait_until("""!!document.querySelector('[aria-label="Tug apart arms 4 and 5"]')""",
                        "the finger still has hold of its arm")
+    expect_notes(browser, "C3,D3", "both notes stay through the long press")
+
+    # Chromium can't imitate a pen's long press, so these send its event by hand.
+    for pointer in ["touch", "pen"]:
+        for selector in ["canvas", ".controls"]:
+            call_for_menu(browser, pointer, selector)
+            expect_notes(browser, "C3,D3", f"both stay when a {pointer} rests on {selector}")
+    call_for_menu(browser, "mouse", ".controls")
+    expect_notes(browser, "D3", "the same event from a mouse lets go of the letter's note")

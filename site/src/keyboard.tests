@@ -128,3 +128,23 @@ test "a right click lets go of a letter's note, and leaves a kept one on its arm
   tab.right_click(target)
   expect held_notes(tab) == ["D3"] and owners(tab).find("D3 147 Hz") == drone
 }
+
+test "a right click on any part of the page lets go of every letter's note" {
+  set_time_limit(120s)
+  tab = open_page()
+  tab.click("D3")
+
+  // This disables the button, which has to hear the click all the same.
+  tab.click("Octave down")
+  parts = [
+    css("h1"), css(".advice"), "Flick arm 1", "Join arms 1 and 2", "E2", "Octave down", "Dusk",
+    "Pinch", "Volume",
+  ]
+  for part in parts {
+    for letter in ["a", "g"] { tab.key_down(letter) }
+    expect held_notes(tab).size == 3
+    tab.right_click(part)
+    expect held_notes(tab) == ["D3"]
+    for letter in ["a", "g"] { tab.key_up(letter) }
+  }
+}
