@@ -16,7 +16,12 @@ import ./water { Water }
 claim never uses Squid.tug except [Hand.keep_hold, sea.toggle_cling]
 
 view Page() {
-  <main class="dark" on.keydown={press(event)} on.keyup={player.key_up(event.code)}>
+  <main
+    class="dark"
+    on.keydown={press(event)}
+    on.keyup={player.key_up(event.code)}
+    on.contextmenu={let_go_for_menu(event)}
+  >
     <header>
       <h1>"The Squid’s Long Arms"</h1>
       <p>"Each note that you hold takes an arm, and the arm’s shape is its sound wave."</p>
@@ -60,6 +65,12 @@ fn press(event: KeyEvent) {
   }
 
   event.prevent_default()
+}
+
+// A key that comes up while the browser's menu is open may never be reported. But a finger or a pen
+// asks for that menu just by resting, and should let go of nothing.
+fn let_go_for_menu(event: PointerEvent) {
+  if not event.touch and not event.pen { player.lift_all_keys() }
 }
 
 // A key or a button that's let go in another window is never reported.

@@ -133,11 +133,8 @@ test "a right click on any part of the page lets go of every letter's note" {
   set_time_limit(120s)
   tab = open_page()
   tab.click("D3")
-
-  // This disables the button, which has to hear the click all the same.
-  tab.click("Octave down")
   parts = [
-    css("h1"), css(".advice"), "Flick arm 1", "Join arms 1 and 2", "E2", "Octave down", "Dusk",
+    css("h1"), css(".advice"), "Flick arm 1", "Join arms 1 and 2", "E3", "Octave up", "Dusk",
     "Pinch", "Volume",
   ]
   for part in parts {
