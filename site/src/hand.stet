@@ -67,6 +67,10 @@ pub type Hand {
   // For each knot that it had when it took hold, how often that pair had been parted by then.
   knots: [Int?; pair_count] = [none; pair_count],
 }
+  // A hand gets no knot after it has come down.
+  claim every method except [press] {
+    every pair in 0..pair_count { @knots[pair] is none or @knots[pair] == old @knots[pair] }
+  }
 
 // A hand that touches nothing until it moves.
 pub fn Hand.new(tool: Tool, at: Point, time: F64) -> Hand { Hand { tool, at, time, led_to: at.x } }
