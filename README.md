@@ -18,7 +18,25 @@ Press **Start a drone**, and sweep across the glowing arms.
 - **Clinging.** Two neighbors cling if their lower halves touch, and then trade ripples. To part them, pinch the knot and yank it either way. A gentle pull, or a still pinch beside it, draws both arms along.
 - **Cards.** The card below each arm shows its note and one cycle of its wave. Pressing it uses the chosen tool on that arm, and the link between two cards joins or parts their arms, so each tool can be used without a pointer.
 - **Lanternfish,** if you let them in, brush the arms and keep a drone going by themselves.
-- **The sliders** are remembered for your next visit.
+- **The sliders and the tuning** are remembered for your next visit. Notes and their nudges aren't.
+
+## Tuning it
+
+- **Concert A** is a whole number of hertz from 415 to 466, and starts at 440. It sets A4 in equal temperament.
+- **Root** is one of the twelve note names, and starts at D. A chord's button, or Start a drone, sets it to that chord's lowest note, in any scale.
+- **Scale** starts at Equal, where the root makes no difference. In Pure and Harmonic, the root keeps its Equal pitch in every octave. Any other note is a ratio times the nearest root below it, even one below the piano's range.
+
+| Semitones above the root | 0 | 1 | 2 | 3 | 4 | 5 | 6 | 7 | 8 | 9 | 10 | 11 |
+|-|-|-|-|-|-|-|-|-|-|-|-|-|
+| Pure | 1/1 | 16/15 | 9/8 | 6/5 | 5/4 | 4/3 | 45/32 | 3/2 | 8/5 | 5/3 | 9/5 | 15/8 |
+| Harmonic | 1/1 | 17/16 | 9/8 | 19/16 | 5/4 | 21/16 | 11/8 | 3/2 | 13/8 | 27/16 | 7/4 | 15/8 |
+
+- **A nudge** moves one held note from its tuned pitch, by whole cents from −50 to +50. It lasts while the note is held, through changes of tuning, octave and chord. It ends when the note is let go in any way, and never passes to the next note on that arm.
+- **The list of held notes** runs from low to high, whichever octave the piano shows. Each has its name, its ratio unless the scale is Equal, its nudge, and its pitch to two decimals. There you can nudge a note, put its nudge back to 0, or let just that note go. The cards show the same pitch in whole hertz.
+- **A held note whose pitch changes glides there** in half a second, with no click, gap or overshoot. A change during a glide starts a new one from the pitch that it has reached. A note whose pitch comes out the same is undisturbed.
+- **A new note starts at its own pitch,** and one that's let go fades at the pitch that it had.
+- **Once any glide is over,** a held note sounds within 0.001 Hz of the pitch that the tuning and its nudge give, however its arm moves or clings.
+- **Tuning and nudging change only pitch.** They never move a note to another arm, disturb a ripple or a knot, or make a still arm sound.
 
 ## What a tug is
 
@@ -63,7 +81,7 @@ The drawing, the gestures, the layout and the alert for a browser that won't sta
 - **A ninth note is refused,** and the page says so. It takes no other note's arm.
 - **The echo starts at 40 of 100.** A still arm adds no sound, but the echo of its earlier sound rings on for up to four seconds.
 - **The keyboard doesn't do all that a pointer can.** A card touches its arm at a random place, always to the right and at one strength. It can't hold a pinch, stroke just part of an arm, choose where a knot goes, or dismiss the hint to sweep. The piano's letters are those of a QWERTY keyboard, whatever the layout.
-- **Two still fingers** on one arm, or on arms that cling, can in rare places keep a ripple going between them.
+- **Two still fingers** on one arm, or on arms that cling, can in rare places keep a ripple going between them. The rule that ripples die down under a still hand covers one hand.
 
 ## The code
 
