@@ -3,6 +3,9 @@
 // A note is its MIDI number, from C2 to E5.
 pub type Note = Int where 36 <= it <= 76
 
+// A note's name without its octave, in semitones above C.
+pub type PitchClass = Int where 0 <= it < 12
+
 const concert_a = 69
 const names: [Str; 12] = ["C", "C♯", "D", "D♯", "E", "F", "F♯", "G", "G♯", "A", "A♯", "B"]
 
