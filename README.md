@@ -54,7 +54,7 @@ A pinch tugs when the hand is over two fifths of a gap to one side of the weight
 | A new note takes the free arm with the most motion. | It does, given the arms' motions, and each of those is that arm's energy. A tie goes to the left. | That the page passes it the present motions. |
 | A note's wave is its own arm's outline. | The held notes make one tone each, with the wave of that note's arm. Given those tones, the synth has just one held voice for each, with that wave, and no other held voice. | That the wave has the outline's shape, that the samples follow the wave, and that the page keeps sending the synth the latest tones. |
 | A note's pitch stays fixed. | The rate at which a voice reads its wave depends only on its note. A new shape changes neither that rate nor the place that's being read. | That the rate is each note's true pitch, and that the sound repeats at that pitch while an arm is touched. |
-| A straight, still arm is silent. | An arm with no motion is straight, and its wave is zero throughout just when it's straight. A voice glides to a new wave in a fixed number of samples, however often that wave is sent again. Once it has glided to a zero wave, or if it started on one, it adds nothing to the synth's output. | That a glide takes 40 ms, that a note that's let go fades out, and what happens between the synth and the loudspeakers. An echo rings on for up to four seconds. |
+| A straight, still arm is silent. | An arm with no motion is straight, and its wave is zero throughout just when it's straight. A voice blends into a new wave in a fixed number of samples, however often that wave is sent again. Once it has blended into a zero wave, or if it started on one, it adds nothing to the synth's output. | That a blend takes 40 ms, that a note that's let go fades out, and what happens between the synth and the loudspeakers. An echo rings on for up to four seconds. |
 | An untouched ripple always dies down. | At each tick, the squid loses at least a fixed share of its motion, clinging or not, and so does each arm that clings to none. In the end exactly none is left. | That ticks go on, even in a hidden tab, and how many seconds it all takes. That ripples die down under one pinch that keeps still, on clinging arms too. |
 | Arms that touch can cling. | Two arms start to cling only at a place where their lower parts meet or cross, or when they're joined, which brings them together. If they meet at a tick they always do, unless they're shy after a tug. | How long they're shy, that leading them together ends it, and how much of a ripple they trade. |
 | Arms cling until a tug separates them. | A pinch parts a pair just when it's a tug, given where the hand has been in the last second and which knots it has. A new pinch has just the knots described above, and once a pair has parted, that pinch can only tug it toward the arm's own side. A hand that has spent that second within a tenth of a gap of where it is parts nothing. Time, joining, the other tools and the fish never do by themselves, and nothing else on the page tugs but the link between two cards. After every tick, arms that were clinging are together at their knot, to within about a millionth of that gap. | That the pointer's place is turned into the right pull, that the hand remembers just its last second, and that it keeps a knot for as long as that lasts. That a yank is about as easy either way, that a gentle pull isn't one, and that the arms stay apart afterward. That the knot is drawn closed. A touch can open it until the next tick, which is 10 ms away. |

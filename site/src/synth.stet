@@ -12,7 +12,7 @@ pub data Tone { note: Note, wave: Wave, pan: Share }
 const cycle = 1 << 30
 
 // The arms move a frame at a time, and a voice takes this long to go from one wave to the next.
-const glide_seconds = 0.04
+const blend_seconds = 0.04
 const attack_seconds = 0.06
 const release_seconds = 0.35
 
@@ -22,7 +22,7 @@ const headroom = 0.125
 pub type Share = F64 where 0.0 <= it <= 1.0
 
 type Samples = Int where 0 <= it <= cycle
-type GlideLength = Samples where it > 0
+type BlendLength = Samples where it > 0
 
 data Voice {
   note: Note,
@@ -32,8 +32,8 @@ data Voice {
   from: Wave = wave.silence,
   to: Wave = wave.silence,
   // How many samples it takes to go from one wave to the other, and how many of them are left.
-  glide_length: GlideLength,
-  glide_left: Samples = 0,
+  blend_length: BlendLength,
+  blend_left: Samples = 0,
   volume: Share = 0.0,
   pan: Share,
   is_held: Bool = true,
@@ -42,9 +42,9 @@ data Voice {
 pub type Synth { sample_rate: F64, voices: List<Voice> = [] }
   // A voice's pitch depends on its note and on nothing else.
   claim every voice in @voices { voice.stride == stride_of(voice.note, @sample_rate) }
-  // No glide has more than `glide_seconds` left.
+  // No blend has more than `blend_seconds` left.
   claim every voice in @voices {
-    voice.glide_left <= voice.glide_length == glide_length_at(@sample_rate)
+    voice.blend_left <= voice.blend_length == blend_length_at(@sample_rate)
   }
   // No two voices play the same note from the same arm.
   claim every i, a in @voices {
@@ -96,9 +96,9 @@ pub fn Synth.play(edit self, tones: [Tone]) {
       and @voices[i].volume == before.volume
   }
 
-  // Sending the same wave again doesn't put off the end of a glide.
+  // Sending the same wave again doesn't put off the end of a blend.
   claim every i, before in old @voices {
-    @voices[i].to != before.to or @voices[i].glide_left == before.glide_left
+    @voices[i].to != before.to or @voices[i].blend_left == before.blend_left
   }
 
   // A note that starts on a still arm is silent from its first sample.
@@ -115,18 +115,18 @@ pub fn Synth.play(edit self, tones: [Tone]) {
 
     invariant every i, before in old @voices {
       @voices[i].is_held
-        or (identical(@voices[i].to, before.to) and @voices[i].glide_left == before.glide_left)
+        or (identical(@voices[i].to, before.to) and @voices[i].blend_left == before.blend_left)
     }
 
     invariant every i in old @voices.size..@voices.size {
-      @voices[i].is_held and (not is_flat(@voices[i].to) or @voices[i].glide_left == 0)
+      @voices[i].is_held and (not is_flat(@voices[i].to) or @voices[i].blend_left == 0)
     }
 
     at = @voices.find_where(voice => voice.plays(tone)) else @voices.size
     if at == @voices.size {
       stride = stride_of(tone.note, @sample_rate)
-      glide_length = glide_length_at(@sample_rate)
-      @voices.push(Voice { note: tone.note, stride, glide_length, pan: tone.pan })
+      blend_length = blend_length_at(@sample_rate)
+      @voices.push(Voice { note: tone.note, stride, blend_length, pan: tone.pan })
     }
 
     @voices[at].follow(tone.wave)
@@ -145,7 +145,7 @@ pub fn Synth.fill(edit self, edit block: [F32]) {
   // Silent voices add nothing.
   claim if (every voice in old @voices { is_silent(voice) }) { is_unchanged(block, old block) }
 
-  // Each voice reads on at its own steady rate, and its glide runs out.
+  // Each voice reads on at its own steady rate, and its blend runs out.
   claim every voice in @voices {
     any before in old @voices { has_advanced(before, voice, block.size / 2) }
   }
@@ -159,8 +159,8 @@ fn stride_of(note: Note, sample_rate: F64) -> Int {
   (notes.frequency(note) / sample_rate * F64(cycle)).round().to_int_clamped(0, cycle)
 }
 
-fn glide_length_at(sample_rate: F64) -> GlideLength {
-  (glide_seconds * sample_rate).round().to_int_clamped(1, cycle)
+fn blend_length_at(sample_rate: F64) -> BlendLength {
+  (blend_seconds * sample_rate).round().to_int_clamped(1, cycle)
 }
 
 // A note that's let go and soon held again may be on another arm, and then it gets a new voice.
@@ -171,14 +171,14 @@ fn Voice.follow(edit self, latest: Wave) {
   claim @note == old @note and @stride == old @stride and @phase == old @phase
   claim @pan == old @pan and @volume == old @volume
   claim @is_held and identical(@to, latest)
-  claim @glide_length == old @glide_length
-  claim @glide_left == if latest == old @to { old @glide_left } else { @glide_length }
+  claim @blend_length == old @blend_length
+  claim @blend_left == if latest == old @to { old @blend_left } else { @blend_length }
 
-  // Waves come faster than a glide ends, so if each one began a new glide, a still arm's voice
+  // Waves come faster than a blend ends, so if each one began a new blend, a still arm's voice
   // would get ever quieter and never be silent.
   if latest != @to {
     for weight in 0..weight_count { @from[weight] = @mix(@from[weight], @to[weight]) }
-    @glide_left = @glide_length
+    @blend_left = @blend_length
   }
 
   @to = latest
@@ -197,7 +197,7 @@ fn Voice.add_to(edit self, edit block: [F32], sample_seconds: F64) {
     block[2 * frame] = added(block[2 * frame], sample, @volume, left)
     block[2 * frame + 1] = added(block[2 * frame + 1], sample, @volume, right)
     @phase = (@phase + @stride).floor_mod(cycle)
-    @glide_left = max(@glide_left - 1, 0)
+    @blend_left = max(@blend_left - 1, 0)
     @volume = (@volume + swell).clamp(0.0, 1.0)
   }
 }
@@ -217,10 +217,10 @@ spec fn has_advanced(before: Voice, after: Voice, samples: Int) -> Bool {
     and after.pan == before.pan
     and after.is_held == before.is_held
     and after.stride == before.stride
-    and after.glide_length == before.glide_length
+    and after.blend_length == before.blend_length
     and identical(after.to, before.to)
     and after.phase.floor_mod(cycle) == (before.phase + samples * before.stride).floor_mod(cycle)
-    and after.glide_left == max(before.glide_left - samples, 0)
+    and after.blend_left == max(before.blend_left - samples, 0)
 }
 
 spec fn is_flat(levels: Wave) -> Bool {
@@ -229,7 +229,7 @@ spec fn is_flat(levels: Wave) -> Bool {
 
 // Whether a voice has a straight arm's wave, and nothing is left of an earlier one.
 spec fn is_silent(voice: Voice) -> Bool {
-  is_flat(voice.to) and (voice.glide_left == 0 or is_flat(voice.from))
+  is_flat(voice.to) and (voice.blend_left == 0 or is_flat(voice.from))
 }
 
 // Full volume is 1, so this leaves out no sample that means anything.
@@ -263,7 +263,7 @@ fn Voice.level(self, step: Int) -> F64 {
 }
 
 fn Voice.mix(self, earlier: F64, later: F64) -> F64 {
-  if @glide_left == 0 { return later }
-  share = F64(@glide_left) / F64(@glide_length)
+  if @blend_left == 0 { return later }
+  share = F64(@blend_left) / F64(@blend_length)
   earlier * share + later * (1.0 - share)
 }
