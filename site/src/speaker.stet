@@ -6,6 +6,7 @@ import ./player
 import ./sea
 import ./synth { Synth }
 import ./tones
+import ./tuning { Tuning }
 import ./water
 
 const echo_seconds = 4.0
@@ -69,7 +70,7 @@ task play {
   loop {
     // This doesn't rely on frames, since a hidden tab has none and is still heard.
     sea.catch_up()
-    latest = tones.of(player.held, sea.animal)
+    latest = tones.of(player.held, Tuning {}, sea.animal)
     await kept.run((edit it) => it.play(latest))
     if latest.is_empty() { await until player.is_holding } else { await sleep(25ms) }
   }

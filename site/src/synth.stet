@@ -1,38 +1,35 @@
 // Turns waves into samples. This runs on the browser's audio thread.
 import math { pi }
 import ./arm { weight_count }
+import ./glide { Glide, Length, Samples, Stride, cycle }
 import ./notes { Note }
 import ./wave { Wave, steps_in_cycle }
 
-// A held note, its arm's wave just now, and where that arm is, from 0 on the left to 1 on the
-// right.
-pub data Tone { note: Note, wave: Wave, pan: Share }
-
-// A voice's place in its cycle is a count of these parts.
-const cycle = 1 << 30
+// A held note, its pitch in hertz, its arm's wave just now, and where that arm is, from 0 on the
+// left to 1 on the right.
+pub data Tone { note: Note, pitch: F64, wave: Wave, pan: Share }
 
 // The arms move a frame at a time, and a voice takes this long to go from one wave to the next.
 const blend_seconds = 0.04
 const attack_seconds = 0.06
 const release_seconds = 0.35
 
+// A held note takes this long to go from one pitch to the next.
+const glide_seconds = 0.5
+
 // Each of the eight voices has this share of full volume.
 const headroom = 0.125
 
 pub type Share = F64 where 0.0 <= it <= 1.0
 
-type Samples = Int where 0 <= it <= cycle
-type BlendLength = Samples where it > 0
-
 data Voice {
   note: Note,
-  // How far the voice moves through its cycle at each sample, which is its pitch.
-  stride: Int,
+  pitch: Glide,
   phase: Int = 0,
   from: Wave = wave.silence,
   to: Wave = wave.silence,
   // How many samples it takes to go from one wave to the other, and how many of them are left.
-  blend_length: BlendLength,
+  blend_length: Length,
   blend_left: Samples = 0,
   volume: Share = 0.0,
   pan: Share,
@@ -40,11 +37,13 @@ data Voice {
 }
 
 pub type Synth { sample_rate: F64, voices: List<Voice> = [] }
-  // A voice's pitch depends on its note and on nothing else.
-  claim every voice in @voices { voice.stride == stride_of(voice.note, @sample_rate) }
+  // No glide has more than `glide_seconds` left, and a note that has been let go doesn't glide.
+  claim every voice in @voices {
+    voice.pitch.left <= if voice.is_held { length_of(glide_seconds, @sample_rate) } else { 0 }
+  }
   // No blend has more than `blend_seconds` left.
   claim every voice in @voices {
-    voice.blend_left <= voice.blend_length == blend_length_at(@sample_rate)
+    voice.blend_left <= voice.blend_length == length_of(blend_seconds, @sample_rate)
   }
   // No two voices play the same note from the same arm.
   claim every i, a in @voices {
@@ -63,10 +62,11 @@ pub spec fn has_each_note_once(tones: [Tone]) -> Bool {
   }
 }
 
-spec fn sings(voice: Voice, tone: Tone) -> Bool {
+spec fn sings(voice: Voice, tone: Tone, sample_rate: F64) -> Bool {
   voice.is_held
     and voice.note == tone.note
     and voice.pan == tone.pan
+    and voice.pitch.to == stride_of(tone.pitch, sample_rate)
     and identical(voice.to, tone.wave)
 }
 
@@ -74,13 +74,13 @@ spec fn sings(voice: Voice, tone: Tone) -> Bool {
 pub fn Synth.play(edit self, tones: [Tone]) {
   proved require has_each_note_once(tones)
 
-  // Each tone has a held voice with its wave, and no other voice is held.
+  // Each tone has a held voice with its wave and its pitch, and no other voice is held.
   claim every tone in tones {
-    any voice in @voices { sings(voice, tone) }
+    any voice in @voices { sings(voice, tone, @sample_rate) }
   }
 
   claim every voice in @voices {
-    not voice.is_held or (any tone in tones { sings(voice, tone) })
+    not voice.is_held or (any tone in tones { sings(voice, tone, @sample_rate) })
   }
 
   // No note is heard twice over.
@@ -88,10 +88,11 @@ pub fn Synth.play(edit self, tones: [Tone]) {
     every j, b in @voices { i == j or not a.is_held or not b.is_held or a.note != b.note }
   }
 
-  // No voice that was sounding is cut off, or jumps to another place in its cycle.
+  // No voice that was sounding is cut off, or jumps to another pitch or place in its cycle.
   claim @voices.size >= old @voices.size
   claim every i, before in old @voices {
     @voices[i].note == before.note
+      and @voices[i].pitch.stride() == before.pitch.stride()
       and @voices[i].phase == before.phase
       and @voices[i].volume == before.volume
   }
@@ -101,16 +102,32 @@ pub fn Synth.play(edit self, tones: [Tone]) {
     @voices[i].to != before.to or @voices[i].blend_left == before.blend_left
   }
 
+  // A held note glides for `glide_seconds` if its pitch has changed, and is otherwise undisturbed.
+  claim every i, before in old @voices {
+    after = @voices[i]
+    if after.is_held and after.pitch.to == before.pitch.to {
+      after.pitch == before.pitch
+    } else if after.is_held {
+      after.pitch.left == length_of(glide_seconds, @sample_rate)
+    }
+  }
+
+  // A new voice starts at its own pitch.
+  claim every i in old @voices.size..@voices.size { @voices[i].pitch.left == 0 }
+
   // A note that starts on a still arm is silent from its first sample.
   claim every i in old @voices.size..@voices.size {
     not is_flat(@voices[i].to) or is_silent(@voices[i])
   }
 
-  for edit voice in @voices { voice.is_held = false }
+  for edit voice in @voices {
+    voice.is_held = false
+    if not tones.any(tone => voice.plays(tone)) { voice.pitch = Glide.steady(voice.pitch.stride()) }
+  }
 
   for done, tone in tones {
     invariant every voice in @voices {
-      not voice.is_held or (any earlier in 0..done { sings(voice, tones[earlier]) })
+      not voice.is_held or (any earlier in 0..done { sings(voice, tones[earlier], @sample_rate) })
     }
 
     invariant every i, before in old @voices {
@@ -122,30 +139,36 @@ pub fn Synth.play(edit self, tones: [Tone]) {
       @voices[i].is_held and (not is_flat(@voices[i].to) or @voices[i].blend_left == 0)
     }
 
+    stride = stride_of(tone.pitch, @sample_rate)
     at = @voices.find_where(voice => voice.plays(tone)) else @voices.size
     if at == @voices.size {
-      stride = stride_of(tone.note, @sample_rate)
-      blend_length = blend_length_at(@sample_rate)
-      @voices.push(Voice { note: tone.note, stride, blend_length, pan: tone.pan })
+      blend_length = length_of(blend_seconds, @sample_rate)
+      @voices.push(Voice {
+        note: tone.note,
+        pitch: Glide.steady(stride),
+        blend_length,
+        pan: tone.pan,
+      })
     }
 
+    @voices[at].pitch.head_for(stride, length_of(glide_seconds, @sample_rate))
     @voices[at].follow(tone.wave)
-    prove sings(@voices[at], tone)
+    prove sings(@voices[at], tone, @sample_rate)
   }
 }
 
 // Adds the next samples to a silent block, in which left and right take turns.
 pub fn Synth.fill(edit self, edit block: [F32]) {
-  // Only `play` changes which notes are held, and their waves.
+  // Only `play` changes which notes are held, their waves and the pitches that they're heading for.
   claim every tone: Tone {
-    (any voice in @voices { sings(voice, tone) })
-      == (any voice in old @voices { sings(voice, tone) })
+    (any voice in @voices { sings(voice, tone, @sample_rate) })
+      == (any voice in old @voices { sings(voice, tone, @sample_rate) })
   }
 
   // Silent voices add nothing.
   claim if (every voice in old @voices { is_silent(voice) }) { is_unchanged(block, old block) }
 
-  // Each voice reads on at its own steady rate, and its blend runs out.
+  // Each voice reads on at its own pitch, and its glide and its blend run out.
   claim every voice in @voices {
     any before in old @voices { has_advanced(before, voice, block.size / 2) }
   }
@@ -155,12 +178,17 @@ pub fn Synth.fill(edit self, edit block: [F32]) {
   @voices.retain(voice => voice.is_held or voice.volume > 0.0)
 }
 
-fn stride_of(note: Note, sample_rate: F64) -> Int {
-  (notes.frequency(note) / sample_rate * F64(cycle)).round().to_int_clamped(0, cycle)
+fn stride_of(pitch: F64, sample_rate: F64) -> Stride {
+  // Rounding puts no note out of tune, at any sample rate that a browser has.
+  claim if 0.0 <= pitch <= 1000.0 and 3000.0 <= sample_rate <= 768_000.0 {
+    (F64(result) * sample_rate / F64(cycle) - pitch).abs() <= 0.0005
+  }
+
+  (pitch / sample_rate * F64(cycle)).round().to_int_clamped(0, cycle)
 }
 
-fn blend_length_at(sample_rate: F64) -> BlendLength {
-  (blend_seconds * sample_rate).round().to_int_clamped(1, cycle)
+fn length_of(seconds: F64, sample_rate: F64) -> Length {
+  (seconds * sample_rate).round().to_int_clamped(1, cycle)
 }
 
 // A note that's let go and soon held again may be on another arm, and then it gets a new voice.
@@ -168,7 +196,7 @@ fn Voice.plays(self, tone: Tone) -> Bool { @note == tone.note and @pan == tone.p
 
 fn Voice.follow(edit self, latest: Wave) {
   // A new shape doesn't disturb the reading.
-  claim @note == old @note and @stride == old @stride and @phase == old @phase
+  claim @note == old @note and @pitch == old @pitch and @phase == old @phase
   claim @pan == old @pan and @volume == old @volume
   claim @is_held and identical(@to, latest)
   claim @blend_length == old @blend_length
@@ -186,7 +214,7 @@ fn Voice.follow(edit self, latest: Wave) {
 }
 
 fn Voice.add_to(edit self, edit block: [F32], sample_seconds: F64) {
-  // The outline is read at one steady rate, whatever its shape.
+  // The outline is read at the voice's pitch, whatever its shape.
   claim has_advanced(old self, self, block.size / 2)
   claim if is_silent(old self) { is_unchanged(block, old block) }
 
@@ -196,7 +224,8 @@ fn Voice.add_to(edit self, edit block: [F32], sample_seconds: F64) {
     sample = @sample()
     block[2 * frame] = added(block[2 * frame], sample, @volume, left)
     block[2 * frame + 1] = added(block[2 * frame + 1], sample, @volume, right)
-    @phase = (@phase + @stride).floor_mod(cycle)
+    @phase = (@phase + @pitch.stride()).floor_mod(cycle)
+    @pitch.advance()
     @blend_left = max(@blend_left - 1, 0)
     @volume = (@volume + swell).clamp(0.0, 1.0)
   }
@@ -216,10 +245,11 @@ spec fn has_advanced(before: Voice, after: Voice, samples: Int) -> Bool {
   after.note == before.note
     and after.pan == before.pan
     and after.is_held == before.is_held
-    and after.stride == before.stride
+    and glide.is_later(before.pitch, after.pitch, samples)
     and after.blend_length == before.blend_length
     and identical(after.to, before.to)
-    and after.phase.floor_mod(cycle) == (before.phase + samples * before.stride).floor_mod(cycle)
+    and after.phase.floor_mod(cycle)
+      == (before.phase + glide.travel(before.pitch, samples)).floor_mod(cycle)
     and after.blend_left == max(before.blend_left - samples, 0)
 }
 

@@ -1,6 +1,7 @@
 import math { tau }
 import ./arm { Arm }
 import ./touches
+import ./tuning { Cents, Tuning }
 
 // At this rate, a cycle of A2 is exactly 400 samples long.
 const rate = 44_000.0
@@ -13,6 +14,10 @@ fn sine(harmonic: Int) -> Wave {
   }
 
   levels
+}
+
+fn tone_of(note: Note, levels: Wave, pan: Share = 0.0) -> Tone {
+  Tone { note, pitch: Tuning {}.pitch(note, 0), wave: levels, pan }
 }
 
 // The next samples, with left and right taking turns.
@@ -46,10 +51,7 @@ fn sounding(tones: [Tone]) -> Synth {
 }
 
 test "two notes each play their own wave at their own pitch" {
-  var synth = sounding([
-    Tone { note: a2, wave: sine(1), pan: 0.0 },
-    Tone { note: a2 + 12, wave: sine(3), pan: 0.0 },
-  ])
+  var synth = sounding([tone_of(a2, sine(1), pan: 0.0), tone_of(a2 + 12, sine(3), pan: 0.0)])
 
   heard = left_of(listen(edit synth, 0.5))
   for frequency in [110.0, 660.0] { expect strength_at(heard, frequency).is_near(0.125, 0.001) }
@@ -68,7 +70,7 @@ test "a note stays on its pitch while its arm is flicked, stroked, stiffened and
     }
 
     limb.tick(1500)
-    synth.play([Tone { note: a2, wave: wave.of(limb.outline()), pan: 0.0 }])
+    synth.play([tone_of(a2, wave.of(limb.outline()), pan: 0.0)])
     heard.extend(left_of(listen(edit synth, 0.01)))
   }
 
@@ -87,17 +89,17 @@ test "a note stays on its pitch while its arm is flicked, stroked, stiffened and
 }
 
 test "a note whose arm has come to rest is exactly silent" {
-  var synth = sounding([Tone { note: a2, wave: sine(1), pan: 0.5 }])
-  synth.play([Tone { note: a2, wave: wave.of(Arm {}.outline()), pan: 0.5 }])
+  var synth = sounding([tone_of(a2, sine(1), pan: 0.5)])
+  synth.play([tone_of(a2, wave.of(Arm {}.outline()), pan: 0.5)])
   expect peak(listen(edit synth, 0.05)) > 0.01
   expect peak(listen(edit synth, 0.05)) == 0.0
 }
 
 test "it's silent as soon when the page keeps sending it the same still wave" {
-  var synth = sounding([Tone { note: a2, wave: sine(1), pan: 0.5 }])
+  var synth = sounding([tone_of(a2, sine(1), pan: 0.5)])
   var peaks = List<F64>()
   for _ in 0..10 {
-    synth.play([Tone { note: a2, wave: wave.silence, pan: 0.5 }])
+    synth.play([tone_of(a2, wave.silence, pan: 0.5)])
     peaks.push(peak(listen(edit synth, 0.02)))
   }
 
@@ -105,15 +107,15 @@ test "it's silent as soon when the page keeps sending it the same still wave" {
 }
 
 test "a note on a still arm changes nothing in the sound of another" {
-  singing = Tone { note: a2, wave: sine(2), pan: 0.2 }
+  singing = tone_of(a2, sine(2), pan: 0.2)
   var alone = sounding([singing])
-  var together = sounding([Tone { note: a2 + 7, wave: wave.silence, pan: 0.8 }, singing])
+  var together = sounding([tone_of(a2 + 7, wave.silence, pan: 0.8), singing])
   heard = listen(edit together, 0.05)
   expect peak(heard) > 0.1 and heard == listen(edit alone, 0.05)
 }
 
 test "a note that's let go fades out, and its voice is freed" {
-  var synth = sounding([Tone { note: a2, wave: sine(1), pan: 0.5 }])
+  var synth = sounding([tone_of(a2, sine(1), pan: 0.5)])
   synth.play([])
   expect peak(listen(edit synth, 0.36)) > 0.01
   expect peak(listen(edit synth, 0.1)) == 0.0 and synth.voices.is_empty()
@@ -122,7 +124,7 @@ test "a note that's let go fades out, and its voice is freed" {
 test "starting, reshaping, letting go and starting again make no click" {
   var synth = Synth(rate), heard: List<F64> = [0.0]
   for harmonic in [1, -1, 0, 1, 0] {
-    synth.play(if harmonic == 0 { [] } else { [Tone { note: a2, wave: sine(harmonic), pan: 0.0 }] })
+    synth.play(if harmonic == 0 { [] } else { [tone_of(a2, sine(harmonic), pan: 0.0)] })
     heard.extend(left_of(listen(edit synth, 0.0975)))
   }
 
@@ -131,14 +133,14 @@ test "starting, reshaping, letting go and starting again make no click" {
 }
 
 test "an arm on the right is heard on the right" {
-  var synth = sounding([Tone { note: a2, wave: sine(1), pan: 1.0 }])
+  var synth = sounding([tone_of(a2, sine(1), pan: 1.0)])
   heard = listen(edit synth, 0.1)
   expect peak(left_of(heard)) < 1e-6 and peak(heard) > 0.1
 }
 
 test "a note that comes straight back on another arm is heard from that arm" {
-  var synth = sounding([Tone { note: a2, wave: sine(1), pan: 0.0 }])
-  synth.play([Tone { note: a2, wave: sine(1), pan: 1.0 }])
+  var synth = sounding([tone_of(a2, sine(1), pan: 0.0)])
+  synth.play([tone_of(a2, sine(1), pan: 1.0)])
   _ = listen(edit synth, 0.4)
   heard = listen(edit synth, 0.1)
   expect peak(left_of(heard)) < 1e-6 and peak(heard) > 0.1
@@ -151,7 +153,7 @@ test "every note is in tune to a hundredth of a hertz, at the usual sample rates
   var pitch = 65.406391
   for note in 36..=76 {
     var synth = Synth(sample_rate)
-    synth.play([Tone { note, wave: sine(1), pan: 0.0 }])
+    synth.play([tone_of(note, sine(1), pan: 0.0)])
     heard = left_of(listen(edit synth, 0.25))
 
     // When the sound rises through zero, in samples, once it has swelled.
@@ -164,5 +166,98 @@ test "every note is in tune to a hundredth of a hertz, at the usual sample rates
     cycles = rises.size - 1
     expect (F64(cycles) / (rises[cycles] - rises[0]) * sample_rate).is_near(pitch, 0.01)
     pitch *= 1.0594630944
+  }
+}
+
+// A2's sine wave, retuned.
+fn tone_at(pitch: F64) -> Tone { Tone { ..tone_of(a2, sine(1)), pitch } }
+
+// Sends the tones every 25 ms, as the page does, and returns the left side of what's heard.
+fn keep_playing(edit synth: Synth, tones: [Tone], seconds: F64) -> List<F64> {
+  var heard = List<F64>()
+  for _ in 0..(seconds / 0.025).round().to_int_clamped(0, 1000) {
+    synth.play(tones)
+    heard.extend(left_of(listen(edit synth, 0.025)))
+  }
+
+  heard
+}
+
+// The pitch of each whole cycle of a sine wave, from one rise through zero to the next.
+fn pitches_of(heard: [F64], sample_rate: F64 = rate) -> List<F64> {
+  var pitches = List<F64>(), last_rise: F64? = none
+  for i in 1..heard.size {
+    (before, after) = (heard[i - 1], heard[i])
+    if not (before < 0.0 <= after) { continue }
+    rise = F64(i) - after / (after - before)
+    if last_rise is some(earlier) { pitches.push(sample_rate / (rise - earlier)) }
+    last_rise = rise
+  }
+
+  pitches
+}
+
+fn is_steady_at(pitches: [F64], pitch: F64, tolerance: F64 = 0.001) -> Bool {
+  pitches.size > 5 and pitches.all(it => it.is_near(pitch, tolerance))
+}
+
+test "a retuned note glides evenly for half a second, with no click, gap or overshoot" {
+  (from, to) = each((174.61, 176.2), (233.0, 207.5))
+  var synth = sounding([tone_at(from)])
+  heard = keep_playing(edit synth, [tone_at(to)], 0.7)
+  shares = pitches_of(heard[..22_000]).map(pitch => (pitch - from) / (to - from))
+  expect 0.0 < shares[0] < 0.03 and 0.97 < shares[shares.size - 1] < 1.0
+  expect shares[shares.size / 2].is_near(0.5, 0.03)
+  for i in 1..shares.size { expect shares[i] > shares[i - 1] }
+  expect is_steady_at(pitches_of(heard[22_000..]), to)
+
+  // The sine wave itself moves by up to 0.0042 in a sample.
+  for i in 1..heard.size { expect (heard[i] - heard[i - 1]).abs() < 0.0042 }
+  for part in heard.chunks(440) { expect peak(part) > 0.124 }
+}
+
+test "a change during a glide starts a new one from the pitch that it has reached" {
+  var synth = sounding([tone_at(200.0)])
+  _ = keep_playing(edit synth, [tone_at(220.0)], 0.25)
+  back = pitches_of(keep_playing(edit synth, [tone_at(200.0)], 0.5))
+  expect back[0].is_near(210.0, 0.2) and back[back.size / 2].is_near(205.0, 0.2)
+  expect is_steady_at(pitches_of(keep_playing(edit synth, [tone_at(200.0)], 0.1)), 200.0)
+}
+
+test "a note whose pitch is the same sounds just the same while another glides" {
+  root = tone_of(a2 + 5, sine(1))
+  other = Tone { ..tone_at(110.0), pan: 1.0 }
+  var alone = sounding([root]), together = sounding([root, other])
+  heard = keep_playing(edit together, [root, Tone { ..other, pitch: 113.0 }], 0.6)
+  for i, sample in keep_playing(edit alone, [root], 0.6) { expect heard[i].is_near(sample, 1e-12) }
+}
+
+test "a note that's let go during a glide fades at the pitch that it had reached" {
+  var synth = sounding([tone_at(200.0)])
+  _ = keep_playing(edit synth, [tone_at(220.0)], 0.25)
+  expect is_steady_at(pitches_of(keep_playing(edit synth, [], 0.2)), 210.0)
+}
+
+test "a note on a still arm is exactly silent, however it's retuned" {
+  var synth = Synth(rate)
+  for pitch in [110.0, 113.0, 104.0] {
+    still = Tone { ..tone_at(pitch), wave: wave.silence }
+    expect peak(keep_playing(edit synth, [still], 0.3)) == 0.0
+  }
+}
+
+test "after a glide, any note is within a thousandth of a hertz, at the usual sample rates" (
+  tuned: Tuning,
+  note: Note,
+  nudge: Cents,
+) {
+  pitch = tuned.pitch(note, nudge)
+  for sample_rate in [44_100.0, 48_000.0, 96_000.0] {
+    var synth = Synth(sample_rate)
+    synth.play([tone_of(note, sine(1))])
+    synth.play([Tone { ..tone_of(note, sine(1)), pitch }])
+    _ = listen(edit synth, 0.5 * sample_rate / rate)
+    pitches = pitches_of(left_of(listen(edit synth, 0.25)), sample_rate)
+    expect (pitches.sum() / F64(pitches.size)).is_near(pitch, 0.001)
   }
 }

@@ -3,24 +3,28 @@ import ./arm { energy }
 import ./holds { ArmIndex, Holds, arm_count }
 import ./squid { Squid }
 import ./synth { Share, Tone, has_each_note_once }
+import ./tuning { Tuning }
 import ./wave
 
 // Whether this is the tone of the note that owns the arm.
-spec fn is_tone_of(tone: Tone, held: Holds, animal: Squid, index: ArmIndex) -> Bool {
+spec fn is_tone_of(tone: Tone, held: Holds, tuned: Tuning, animal: Squid, index: ArmIndex) -> Bool {
   held.owners[index] == some(tone.note)
+    and identical(tone.pitch, tuned.pitch(tone.note, 0))
     and identical(tone.wave, wave.of(animal.arms[index].outline()))
     and tone.pan == pan_of(index)
 }
 
-pub fn of(held: Holds, animal: Squid) -> List<Tone> {
-  // Each held note has just one tone, which has its own arm's wave, and there are no others.
+pub fn of(held: Holds, tuned: Tuning, animal: Squid) -> List<Tone> {
+  // Each held note has just one tone, which has its own pitch and its arm's wave, and there are no
+  // others.
   claim has_each_note_once(result)
   claim every index in 0..arm_count {
-    held.owners[index] is none or (any tone in result { is_tone_of(tone, held, animal, index) })
+    held.owners[index] is none
+      or (any tone in result { is_tone_of(tone, held, tuned, animal, index) })
   }
 
   claim every tone in result {
-    any index in 0..arm_count { is_tone_of(tone, held, animal, index) }
+    any index in 0..arm_count { is_tone_of(tone, held, tuned, animal, index) }
   }
 
   // A note on a still arm gets no sound from anywhere, whatever the other arms are doing.
@@ -35,7 +39,13 @@ pub fn of(held: Holds, animal: Squid) -> List<Tone> {
   var tones = List<Tone>()
   for index, owner in held.owners {
     note = owner else continue
-    tones.push(Tone { note, wave: wave.of(animal.arms[index].outline()), pan: pan_of(index) })
+    pitch = tuned.pitch(note, 0)
+    tones.push(Tone {
+      note,
+      pitch,
+      wave: wave.of(animal.arms[index].outline()),
+      pan: pan_of(index),
+    })
   }
 
   tones

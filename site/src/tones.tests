@@ -19,12 +19,12 @@ test "each of four notes gets the shape of its own arm, from that arm's side" {
   var held = Holds()
   for note in [60, 50, 70, 40] { _ = held.hold(note, animal.motions()) }
 
-  playing = of(held, animal)
+  playing = of(held, Tuning {}, animal)
   expect playing.map(tone => tone.note) == [40, 70, 60, 50]
   expect playing[0].wave == wave.silence and playing[1..].map(crest) == [10, 25, 40]
   expect playing.map(tone => tone.pan.to_fixed(2)) == ["0.20", "0.29", "0.54", "0.80"]
 }
 
 test "an arm that has no note isn't heard, however it ripples" {
-  expect of(Holds(), rippling_unalike()).is_empty()
+  expect of(Holds(), Tuning {}, rippling_unalike()).is_empty()
 }
