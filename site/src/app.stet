@@ -10,6 +10,7 @@ import ./sea
 import ./speaker
 import ./squid { Squid }
 import ./toolbox { Toolbox }
+import ./tuner { Tuner }
 import ./water { Water }
 
 // Only a pinching hand, or the link between two cards, can tug arms apart.
@@ -40,6 +41,7 @@ view Page() {
       <Keyboard/>
       <Toolbox/>
       <Water/>
+      <Tuner/>
     </div>
     <tooltips.Tooltips/>
   </main>

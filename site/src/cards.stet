@@ -5,6 +5,7 @@ import ./notes { Note }
 import ./player
 import ./sea
 import ./squid { Pair }
+import ./tuner
 import ./wave { Wave, steps_in_cycle }
 
 pub view Cards() {
@@ -45,7 +46,7 @@ view Card(index: ArmIndex) {
 
 view Pitch(note: Note) {
   {notes.name(note)}
-  <small>" {notes.frequency(note).to_fixed(0)} Hz"</small>
+  <small>" {tuner.chosen.pitch(note, 0).to_fixed(0)} Hz"</small>
 }
 
 view ClingButton(pair: Pair) {

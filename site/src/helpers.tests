@@ -51,3 +51,13 @@ pub fn tap_arm(tab: BrowserTab, index: Int) {
   tab.pointer_down()
   tab.pointer_up()
 }
+
+pub fn sliders(tab: BrowserTab) -> List<Text> {
+  [tab.value("Ripples last"), tab.value("Echo"), tab.value("Volume")]
+}
+
+// The scale, the root and concert A, as in "Equal, D, 440 Hz".
+pub fn tuning_shown(tab: BrowserTab) -> Text {
+  chosen = [css("[name=scale]:checked"), css("[name=root]:checked")].map(it => tab.name_of(it))
+  (chosen + tab.texts(css(".concert-a"))).join(", ")
+}

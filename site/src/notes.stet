@@ -1,4 +1,4 @@
-// The notes that can be played, in equal temperament.
+// The notes that can be played.
 
 // A note is its MIDI number, from C2 to E5.
 pub type Note = Int where 36 <= it <= 76
@@ -6,15 +6,11 @@ pub type Note = Int where 36 <= it <= 76
 // A note's name without its octave, in semitones above C.
 pub type PitchClass = Int where 0 <= it < 12
 
-const concert_a = 69
-const names: [Str; 12] = ["C", "C♯", "D", "D♯", "E", "F", "F♯", "G", "G♯", "A", "A♯", "B"]
+pub const names: [Str; 12] = ["C", "C♯", "D", "D♯", "E", "F", "F♯", "G", "G♯", "A", "A♯", "B"]
 
 pub fn name(note: Note) -> Text { "{names[note % 12]}{note / 12 - 1}" }
 
 pub fn is_sharp(note: Note) -> Bool { note % 12 is 1 | 3 | 6 | 8 | 10 }
-
-// How many times a second the note reads its arm.
-pub fn frequency(note: Note) -> F64 { 440.0 * (F64(note - concert_a) / 12.0).exp2() }
 
 // The note's color, in degrees. Notes a fifth apart are neighbors, so a calm chord has kindred
 // colors.
@@ -22,6 +18,4 @@ pub fn hue(note: Note) -> Int { (note * 7 % 12 * 30 + 110) % 360 }
 
 expect name(36) == "C2" and name(61) == "C♯4" and name(76) == "E5"
 expect is_sharp(49) and not is_sharp(52) and not is_sharp(53)
-expect frequency(69) == 440.0 and frequency(45) == 110.0
-expect frequency(60).is_near(261.626, 0.001)
 expect hue(50) == 170 and hue(62) == 170 and hue(57) == 200

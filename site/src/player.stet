@@ -4,6 +4,7 @@ import ./keys { Octave }
 import ./notes { Note }
 import ./piano { Piano }
 import ./sea
+import ./tuner
 
 var keyboard = Piano()
 pub var octave: Octave = 3
@@ -28,8 +29,9 @@ pub fn lift_all_keys() { @keyboard.lift_all_keys() }
 
 pub fn release_all() { @keyboard = Piano() }
 
-// Holds just this chord's notes, and flicks their arms so that it's heard at once.
+// Holds just this chord's notes, over its root, and flicks their arms so that it's heard at once.
 pub fn play_chord(chord: Chord) {
+  tuner.set_root(chord.root())
   @keyboard.keep_only(chord.notes(@octave), sea.motions)
   for index, owner in @held.owners {
     if owner is not none { sea.use_on(index, :flick) }

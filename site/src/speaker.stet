@@ -6,7 +6,7 @@ import ./player
 import ./sea
 import ./synth { Synth }
 import ./tones
-import ./tuning { Tuning }
+import ./tuner
 import ./water
 
 const echo_seconds = 4.0
@@ -70,9 +70,15 @@ task play {
   loop {
     // This doesn't rely on frames, since a hidden tab has none and is still heard.
     sea.catch_up()
-    latest = tones.of(player.held, Tuning {}, sea.animal)
+    (held, tuned) = (player.held, tuner.chosen)
+    latest = tones.of(held, tuned, sea.animal)
     await kept.run((edit it) => it.play(latest))
-    if latest.is_empty() { await until player.is_holding } else { await sleep(25ms) }
+    if latest.is_empty() {
+      await until player.is_holding
+    } else {
+      // A change of pitch is sent at once, so that its glide ends half a second after it.
+      await race(() => await sleep(25ms), () => { await until tuner.chosen != tuned })
+    }
   }
 }
 

@@ -43,6 +43,8 @@ test "a nudge moves any note by that many cents" (tuning: Tuning, note: Note) {
 }
 
 test "the starting tuning is exactly equal temperament at 440" {
+  expect Tuning {}.pitch(69, 0) == 440.0 and Tuning {}.pitch(45, 0) == 110.0
+  expect Tuning {}.pitch(60, 0).is_near(261.626, 0.001)
   for note in 36..=76 {
     expect Tuning {}.pitch(note, 0) == 440.0 * (F64(note - 69) / 12.0).exp2()
   }

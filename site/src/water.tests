@@ -1,11 +1,7 @@
-import test_tabs { BrowserTab, open_blank_tab, wait }
-import ./helpers { open_page, rippling_arms }
+import test_tabs { open_blank_tab, wait }
+import ./helpers { open_page, rippling_arms, sliders }
 
 with test_tabs
-
-fn sliders(tab: BrowserTab) -> List<Text> {
-  [tab.value("Ripples last"), tab.value("Echo"), tab.value("Volume")]
-}
 
 test "each slider is kept after a reload" {
   tab = open_page()
