@@ -6,6 +6,7 @@ import ./player
 import ./sea
 import ./squid { Pair }
 import ./tuner
+import ./tuning { Cents }
 import ./wave { Wave, steps_in_cycle }
 
 pub view Cards() {
@@ -35,7 +36,7 @@ view Card(index: ArmIndex) {
       </svg>
       <span class="owner" id="owner-{index}">
         match @owner {
-          some(note) => <Pitch note={note}/>
+          some(note) => <Pitch note={note} nudge={player.held.nudges[index]}/>
           none => if @is_next { "next" } else { "free" }
         }
       </span>
@@ -44,9 +45,9 @@ view Card(index: ArmIndex) {
   </li>
 }
 
-view Pitch(note: Note) {
+view Pitch(note: Note, nudge: Cents) {
   {notes.name(note)}
-  <small>" {tuner.chosen.pitch(note, 0).to_fixed(0)} Hz"</small>
+  <small>" {tuner.chosen.pitch(note, nudge).to_fixed(0)} Hz"</small>
 }
 
 view ClingButton(pair: Pair) {

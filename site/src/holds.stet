@@ -1,5 +1,6 @@
-// Which note owns which arm.
+// Which note owns which arm, and how far it's nudged.
 import ./notes { Note }
+import ./tuning { Cents }
 
 pub const arm_count = 8
 
@@ -8,7 +9,12 @@ pub type ArmIndex = Int where 0 <= it < arm_count
 
 // A note is held just when it's the owner of an arm, so it can't be held without one, and an arm
 // has no room for a second.
-pub type Holds { pub readonly owners: [Note?; arm_count] }
+pub type Holds {
+  pub readonly owners: [Note?; arm_count],
+  pub readonly nudges: [Cents; arm_count] = [0; arm_count],
+}
+  // A free arm has no nudge to pass on.
+  claim every arm in 0..arm_count { @owners[arm] is not none or @nudges[arm] == 0 }
   // No note owns two arms.
   claim every a in 0..arm_count {
     every b in 0..arm_count { a == b or @owners[a] is none or @owners[a] != @owners[b] }
@@ -59,6 +65,8 @@ pub fn Holds.hold(edit self, note: Note, motions: [Int; arm_count]) -> Bool {
     @owners[arm] == if is_taken { some(note) } else { old @owners[arm] }
   }
 
+  claim @nudges == old @nudges
+
   // No note that's being held is ever cut off or moved by a new one.
   claim every arm in 0..arm_count { old @owners[arm] is none or @owners[arm] == old @owners[arm] }
 
@@ -73,5 +81,19 @@ pub fn Holds.release(edit self, note: Note) {
     @owners[arm] == if old @owners[arm] == some(note) { none } else { old @owners[arm] }
   }
 
-  if @owners.find(some(note)) is some(arm) { @owners[arm] = none }
+  claim every arm in 0..arm_count { @owners[arm] is none or @nudges[arm] == old @nudges[arm] }
+
+  arm = @owners.find(some(note)) else return
+  @owners[arm] = none
+  @nudges[arm] = 0
+}
+
+// Sets the nudge of this note, if it's held, and changes nothing else.
+pub fn Holds.nudge(edit self, note: Note, cents: Cents) {
+  claim self == Holds { ..old self, nudges: @nudges }
+  claim every arm in 0..arm_count {
+    @nudges[arm] == if @owners[arm] == some(note) { cents } else { old @nudges[arm] }
+  }
+
+  if @owners.find(some(note)) is some(arm) { @nudges[arm] = cents }
 }

@@ -1,6 +1,7 @@
 // The notes that are held, and the computer keys that are holding some of them.
-import ./holds { Holds, arm_count }
+import ./holds { ArmIndex, Holds, arm_count }
 import ./notes { Note }
+import ./tuning { Cents }
 
 type Motions = [Int; arm_count]
 
@@ -14,6 +15,10 @@ pub type Piano {
   claim every _, note in @typed { owns_an_arm(@held, note) }
   // For as long as a note is held, it stays on the same arm.
   claim every method except [key_down] { stay_put(old @held, @held) }
+  // A nudge lasts for as long as its note is held, and no other note gets it.
+  claim every method except [nudge, key_down] {
+    every arm in 0..arm_count { @held.nudges[arm] == nudge_left(old @held, @held, arm) }
+  }
   // A note that's kept on stays on, whatever the keys do, until it's let go on purpose.
   claim every method except [release, keep_only] {
     every arm in 0..arm_count {
@@ -37,6 +42,10 @@ spec fn stay_put(before: Holds, after: Holds) -> Bool {
       after.owners[arm] == some(note)
     }
   }
+}
+
+spec fn nudge_left(before: Holds, after: Holds, arm: ArmIndex) -> Int {
+  if after.owners[arm] == before.owners[arm] { before.nudges[arm] } else { 0 }
 }
 
 // Whether this key is down, and is the only one on this note.
@@ -85,6 +94,15 @@ pub fn Piano.release(edit self, note: Note) {
   @typed.retain((_, other) => other != note)
 }
 
+pub fn Piano.nudge(edit self, note: Note, cents: Cents) {
+  claim @held.owners == old @held.owners and identical(@typed, old @typed)
+  claim every arm in 0..arm_count {
+    @held.nudges[arm] == if @held.owners[arm] == some(note) { cents } else { old @held.nudges[arm] }
+  }
+
+  @held.nudge(note, cents)
+}
+
 // Keeps just these notes on, and lets go of any others.
 pub fn Piano.keep_only(edit self, chord: [Note], motions: Motions) {
   claim @typed.is_empty()
@@ -124,6 +142,12 @@ pub fn Piano.key_down(edit self, code: Str, note: Note, motions: Motions) -> Boo
   claim every arm in 0..arm_count {
     owner = old @held.owners[arm]
     owner is none or @held.owners[arm] == owner or is_last_key(old @typed, code, owner)
+  }
+
+  // That note loses its nudge too, and any other keeps its own.
+  claim every arm in 0..arm_count {
+    is_let_go = is_last_key(old @typed, code, old @held.owners[arm])
+    @held.nudges[arm] == if is_let_go { 0 } else { old @held.nudges[arm] }
   }
 
   @key_up(code)

@@ -8,13 +8,14 @@ type Step =
   | toggle(FewNotes)
   | more(from: FewNotes)
   | chord(from: FewNotes)
+  | nudge(FewNotes, Cents)
   | leave
 
 const motions = [5, 90, 0, 40, 90, 7, 0, 60]
 const liveliest_first = [1, 4, 7, 3, 5, 0, 2, 6]
 
 // A held note, with its arm and the keys that are holding it. One that's kept on has none.
-data Sounding { note: Note, arm: Int, codes: List<Code> }
+data Sounding { note: Note, arm: Int, codes: List<Code>, nudge: Int = 0 }
 
 fn model_hold(edit model: List<Sounding>, note: Note, codes: [Code]) -> Bool {
   if model.find_where(it => it.note == note) is some(at) {
@@ -32,7 +33,7 @@ fn model_lift(edit model: List<Sounding>, code: Code) {
   for edit sounding in model { sounding.codes.retain(other => other != code) }
 }
 
-test "keys and clicks hold the same notes on the same arms as a plain list does" (
+test "keys and clicks hold the same notes on the same arms, with the same nudges, as a plain list does" (
   steps: List<Step>,
 ) {
   var piano = Piano(), model = List<Sounding>()
@@ -62,6 +63,10 @@ test "keys and clicks hold the same notes on the same arms as a plain list does"
         for note in chord { _ = model_hold(edit model, note, []) }
         piano.keep_only(chord, motions)
       }
+      :nudge(note, cents) => {
+        if model.find_where(it => it.note == note) is some(at) { model[at].nudge = cents }
+        piano.nudge(note, cents)
+      }
       :leave => {
         model.retain(it => it.codes.is_empty())
         piano.lift_all_keys()
@@ -70,6 +75,26 @@ test "keys and clicks hold the same notes on the same arms as a plain list does"
 
     for arm, owner in piano.held.owners {
       expect owner == model.first_where(it => it.arm == arm)?.note
+      expect piano.held.nudges[arm] == (model.first_where(it => it.arm == arm)?.nudge else 0)
     }
   }
+}
+
+test "a nudge ends however its note is let go, and the next note on that arm has none" {
+  way = each("key up", "leaving", "click", "chord", "key down again")
+  next = each(50, 52)
+  var piano = Piano()
+  _ = piano.key_down("s", 50, motions)
+  piano.nudge(50, 7)
+  expect piano.held.nudges == [0, 7, 0, 0, 0, 0, 0, 0]
+  match way {
+    "key up" => piano.key_up("s")
+    "leaving" => piano.lift_all_keys()
+    "click" => piano.release(50)
+    "chord" => piano.keep_only([52], motions)
+    else => {}
+  }
+
+  _ = piano.key_down("s", next, motions)
+  expect piano.held.owners[1] is not none and piano.held.nudges == [0; 8]
 }

@@ -77,7 +77,10 @@ task play {
       await until player.is_holding
     } else {
       // A change of pitch is sent at once, so that its glide ends half a second after it.
-      await race(() => await sleep(25ms), () => { await until tuner.chosen != tuned })
+      await race(
+        () => await sleep(25ms),
+        () => { await until player.held != held or tuner.chosen != tuned },
+      )
     }
   }
 }

@@ -9,7 +9,7 @@ import ./wave
 // Whether this is the tone of the note that owns the arm.
 spec fn is_tone_of(tone: Tone, held: Holds, tuned: Tuning, animal: Squid, index: ArmIndex) -> Bool {
   held.owners[index] == some(tone.note)
-    and identical(tone.pitch, tuned.pitch(tone.note, 0))
+    and identical(tone.pitch, tuned.pitch(tone.note, held.nudges[index]))
     and identical(tone.wave, wave.of(animal.arms[index].outline()))
     and tone.pan == pan_of(index)
 }
@@ -39,7 +39,7 @@ pub fn of(held: Holds, tuned: Tuning, animal: Squid) -> List<Tone> {
   var tones = List<Tone>()
   for index, owner in held.owners {
     note = owner else continue
-    pitch = tuned.pitch(note, 0)
+    pitch = tuned.pitch(note, held.nudges[index])
     tones.push(Tone {
       note,
       pitch,

@@ -28,3 +28,13 @@ test "each of four notes gets the shape of its own arm, from that arm's side" {
 test "an arm that has no note isn't heard, however it ripples" {
   expect of(Holds(), Tuning {}, rippling_unalike()).is_empty()
 }
+
+test "a tone has the pitch that the tuning and its own nudge give" {
+  animal = rippling_unalike()
+  var held = Holds()
+  for note in [62, 50, 57] { _ = held.hold(note, animal.motions()) }
+
+  held.nudge(62, 6)
+  playing = of(held, Tuning { scale: :pure }, animal)
+  expect playing.map(tone => tone.pitch.to_fixed(2)) == ["220.25", "294.68", "146.83"]
+}
