@@ -12,9 +12,19 @@ pub type ArmIndex = Int where 0 <= it < arm_count
 pub type Holds {
   pub readonly owners: [Note?; arm_count],
   pub readonly nudges: [Cents; arm_count] = [0; arm_count],
+  // How many times each arm has been taken. This tells a note that has been let go and held again
+  // from one that was held throughout.
+  pub readonly turns: [Int; arm_count] = [0; arm_count],
 }
   // A free arm has no nudge to pass on.
   claim every arm in 0..arm_count { @owners[arm] is not none or @nudges[arm] == 0 }
+  // An arm starts a new turn just when it gets a note.
+  claim every method {
+    every arm in 0..arm_count {
+      is_taken = @owners[arm] is not none and @owners[arm] != old @owners[arm]
+      @turns[arm] == old @turns[arm] + if is_taken { 1 } else { 0 }
+    }
+  }
   // No note owns two arms.
   claim every a in 0..arm_count {
     every b in 0..arm_count { a == b or @owners[a] is none or @owners[a] != @owners[b] }
@@ -73,6 +83,7 @@ pub fn Holds.hold(edit self, note: Note, motions: [Int; arm_count]) -> Bool {
   if @has(note) { return true }
   arm = @next_arm(motions) else return false
   @owners[arm] = note
+  @turns[arm] += 1
   true
 }
 

@@ -27,7 +27,7 @@ pub fn key_up(code: Str) { @keyboard.key_up(code) }
 
 pub fn lift_all_keys() { @keyboard.lift_all_keys() }
 
-pub fn release_all() { @keyboard = Piano() }
+pub fn release_all() { @keyboard.keep_only([], sea.motions) }
 
 // Holds just this chord's notes, over its root, and flicks their arms so that it's heard at once.
 pub fn play_chord(chord: Chord) {

@@ -5,9 +5,9 @@ import ./glide { Glide, Length, Samples, Stride, cycle }
 import ./notes { Note }
 import ./wave { Wave, steps_in_cycle }
 
-// A held note, its pitch in hertz, its arm's wave just now, and where that arm is, from 0 on the
-// left to 1 on the right.
-pub data Tone { note: Note, pitch: F64, wave: Wave, pan: Share }
+// A held note, which of its arm's turns this is, its pitch in hertz, its arm's wave just now, and
+// where that arm is, from 0 on the left to 1 on the right.
+pub data Tone { note: Note, turn: Int, pitch: F64, wave: Wave, pan: Share }
 
 // The arms move a frame at a time, and a voice takes this long to go from one wave to the next.
 const blend_seconds = 0.04
@@ -24,6 +24,7 @@ pub type Share = F64 where 0.0 <= it <= 1.0
 
 data Voice {
   note: Note,
+  turn: Int,
   pitch: Glide,
   phase: Int = 0,
   from: Wave = wave.silence,
@@ -45,9 +46,11 @@ pub type Synth { sample_rate: F64, voices: List<Voice> = [] }
   claim every voice in @voices {
     voice.blend_left <= voice.blend_length == length_of(blend_seconds, @sample_rate)
   }
-  // No two voices play the same note from the same arm.
+  // No two voices play the same note from the same arm, in the same turn.
   claim every i, a in @voices {
-    every j, b in @voices { i == j or a.note != b.note or a.pan != b.pan }
+    every j, b in @voices {
+      i == j or a.note != b.note or a.pan != b.pan or a.turn != b.turn
+    }
   }
 
 pub fn Synth.new(sample_rate: F64) -> Synth {
@@ -66,8 +69,18 @@ spec fn sings(voice: Voice, tone: Tone, sample_rate: F64) -> Bool {
   voice.is_held
     and voice.note == tone.note
     and voice.pan == tone.pan
+    and voice.turn == tone.turn
     and voice.pitch.to == stride_of(tone.pitch, sample_rate)
     and identical(voice.to, tone.wave)
+}
+
+spec fn is_retuned(before: Voice, after: Voice, tone: Tone, sample_rate: F64) -> Bool {
+  sings(after, tone, sample_rate)
+    and if after.pitch.to == before.pitch.to {
+      after.pitch == before.pitch
+    } else {
+      after.pitch.left == length_of(glide_seconds, sample_rate)
+    }
 }
 
 // Plays these tones from now on, and lets any others fade.
@@ -104,16 +117,15 @@ pub fn Synth.play(edit self, tones: [Tone]) {
 
   // A held note glides for `glide_seconds` if its pitch has changed, and is otherwise undisturbed.
   claim every i, before in old @voices {
-    after = @voices[i]
-    if after.is_held and after.pitch.to == before.pitch.to {
-      after.pitch == before.pitch
-    } else if after.is_held {
-      after.pitch.left == length_of(glide_seconds, @sample_rate)
+    every tone in tones {
+      not before.plays(tone) or is_retuned(before, @voices[i], tone, @sample_rate)
     }
   }
 
-  // A new voice starts at its own pitch.
-  claim every i in old @voices.size..@voices.size { @voices[i].pitch.left == 0 }
+  // A new note starts at its own pitch.
+  claim every i, voice in @voices {
+    voice.pitch.left == 0 or (i < old @voices.size and voice.turn == old @voices[i].turn)
+  }
 
   // A note that starts on a still arm is silent from its first sample.
   claim every i in old @voices.size..@voices.size {
@@ -140,17 +152,19 @@ pub fn Synth.play(edit self, tones: [Tone]) {
     }
 
     stride = stride_of(tone.pitch, @sample_rate)
-    at = @voices.find_where(voice => voice.plays(tone)) else @voices.size
+    at = voice_for(@voices, tone, stride) else @voices.size
     if at == @voices.size {
       blend_length = length_of(blend_seconds, @sample_rate)
       @voices.push(Voice {
         note: tone.note,
+        turn: tone.turn,
         pitch: Glide.steady(stride),
         blend_length,
         pan: tone.pan,
       })
     }
 
+    @voices[at].turn = tone.turn
     @voices[at].pitch.head_for(stride, length_of(glide_seconds, @sample_rate))
     @voices[at].follow(tone.wave)
     prove sings(@voices[at], tone, @sample_rate)
@@ -191,13 +205,21 @@ fn length_of(seconds: F64, sample_rate: F64) -> Length {
   (seconds * sample_rate).round().to_int_clamped(1, cycle)
 }
 
-// A note that's let go and soon held again may be on another arm, and then it gets a new voice.
-fn Voice.plays(self, tone: Tone) -> Bool { @note == tone.note and @pan == tone.pan }
+// A note that's let go and soon held again takes up its fading voice, since two at one pitch could
+// cancel out. But if it's now on another arm or at another pitch, it needs a new one.
+fn voice_for(voices: [Voice], tone: Tone, stride: Stride) -> Int? {
+  if voices.find_where(voice => voice.plays(tone)) is some(own) { return own }
+  voices.find_where(it => it.note == tone.note and it.pan == tone.pan and it.pitch.to == stride)
+}
+
+fn Voice.plays(self, tone: Tone) -> Bool {
+  @note == tone.note and @pan == tone.pan and @turn == tone.turn
+}
 
 fn Voice.follow(edit self, latest: Wave) {
   // A new shape doesn't disturb the reading.
   claim @note == old @note and @pitch == old @pitch and @phase == old @phase
-  claim @pan == old @pan and @volume == old @volume
+  claim @pan == old @pan and @turn == old @turn and @volume == old @volume
   claim @is_held and identical(@to, latest)
   claim @blend_length == old @blend_length
   claim @blend_left == if latest == old @to { old @blend_left } else { @blend_length }
@@ -244,6 +266,7 @@ fn shares_of(pan: Share) -> (Share, Share) { ((pan * pi / 2.0).cos(), (pan * pi 
 spec fn has_advanced(before: Voice, after: Voice, samples: Int) -> Bool {
   after.note == before.note
     and after.pan == before.pan
+    and after.turn == before.turn
     and after.is_held == before.is_held
     and glide.is_later(before.pitch, after.pitch, samples)
     and after.blend_length == before.blend_length

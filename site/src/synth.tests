@@ -17,7 +17,7 @@ fn sine(harmonic: Int) -> Wave {
 }
 
 fn tone_of(note: Note, levels: Wave, pan: Share = 0.0) -> Tone {
-  Tone { note, pitch: Tuning {}.pitch(note, 0), wave: levels, pan }
+  Tone { note, turn: 1, pitch: Tuning {}.pitch(note, 0), wave: levels, pan }
 }
 
 // The next samples, with left and right taking turns.
@@ -260,4 +260,36 @@ test "after a glide, any note is within a thousandth of a hertz, at the usual sa
     pitches = pitches_of(left_of(listen(edit synth, 0.25)), sample_rate)
     expect (pitches.sum() / F64(pitches.size)).is_near(pitch, 0.001)
   }
+}
+
+test "a nudged note fades at its pitch, even if it's held again at once without the nudge" {
+  // With no gap, the synth never hears that the note was let go.
+  gap = each(0.0, 0.05)
+  nudged = tone_at(294.68)
+  again = Tone { ..tone_at(293.66), turn: 2 }
+  var synth = sounding([nudged]), fading = sounding([nudged]), fresh = Synth(rate)
+  _ = keep_playing(edit synth, [], gap)
+  _ = keep_playing(edit fading, [], gap)
+  tail = keep_playing(edit fading, [], 0.5)
+  start = keep_playing(edit fresh, [again], 0.5)
+  expect is_steady_at(pitches_of(tail[..8000]), 294.68)
+  expect is_steady_at(pitches_of(start[3000..]), 293.66)
+  for i, sample in keep_playing(edit synth, [again], 0.5) {
+    expect sample.is_near(tail[i] + start[i], 1e-7)
+  }
+}
+
+test "a note that comes straight back at the same pitch takes up its own voice" {
+  var synth = sounding([tone_at(110.0)])
+  _ = keep_playing(edit synth, [], each(0.0, 0.05))
+  heard = keep_playing(edit synth, [Tone { ..tone_at(110.0), turn: 2 }], 0.1)
+  expect synth.voices.size == 1 and peak(heard).is_near(0.125, 0.0001)
+}
+
+test "a note that's nudged to the pitch of its own fading voice still glides there" {
+  var synth = sounding([tone_at(113.0)])
+  for pitch in [110.0, 113.0] { synth.play([Tone { ..tone_at(pitch), turn: 2 }]) }
+
+  expect synth.voices.map(voice => voice.is_held) == [false, true]
+  expect synth.voices[1].pitch.left == 22_000
 }

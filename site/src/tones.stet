@@ -9,6 +9,7 @@ import ./wave
 // Whether this is the tone of the note that owns the arm.
 spec fn is_tone_of(tone: Tone, held: Holds, tuned: Tuning, animal: Squid, index: ArmIndex) -> Bool {
   held.owners[index] == some(tone.note)
+    and tone.turn == held.turns[index]
     and identical(tone.pitch, tuned.pitch(tone.note, held.nudges[index]))
     and identical(tone.wave, wave.of(animal.arms[index].outline()))
     and tone.pan == pan_of(index)
@@ -42,6 +43,7 @@ pub fn of(held: Holds, tuned: Tuning, animal: Squid) -> List<Tone> {
     pitch = tuned.pitch(note, held.nudges[index])
     tones.push(Tone {
       note,
+      turn: held.turns[index],
       pitch,
       wave: wave.of(animal.arms[index].outline()),
       pan: pan_of(index),

@@ -38,3 +38,15 @@ test "a tone has the pitch that the tuning and its own nudge give" {
   playing = of(held, Tuning { scale: :pure }, animal)
   expect playing.map(tone => tone.pitch.to_fixed(2)) == ["220.25", "294.68", "146.83"]
 }
+
+test "a note that's let go and held again on the same arm is in a new turn" {
+  animal = rippling_unalike()
+  var held = Holds(), turns = List<Int>()
+  for is_let_go in [false, false, true] {
+    if is_let_go { held.release(62) }
+    _ = held.hold(62, animal.motions())
+    turns.extend(of(held, Tuning {}, animal).map(tone => tone.turn))
+  }
+
+  expect turns == [1, 1, 2]
+}
