@@ -1,6 +1,7 @@
 import widgets/tooltips
 import ./cards { Cards }
 import ./hand { Hand }
+import ./held_list { HeldList }
 import ./hint { Hint }
 import ./keyboard { Keyboard }
 import ./keys
@@ -42,6 +43,7 @@ view Page() {
       <Toolbox/>
       <Water/>
       <Tuner/>
+      <HeldList/>
     </div>
     <tooltips.Tooltips/>
   </main>

@@ -135,7 +135,7 @@ test "a right click on any part of the page lets go of every letter's note" {
   tab.click("D3")
   parts = [
     css("h1"), css(".advice"), "Flick arm 1", "Join arms 1 and 2", "E3", "Octave up", "Dusk",
-    "Pinch", "Volume",
+    "Pinch", "Volume", "Pure", "Nudge D3", "Let D3 go",
   ]
   for part in parts {
     for letter in ["a", "g"] { tab.key_down(letter) }

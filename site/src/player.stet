@@ -5,6 +5,7 @@ import ./notes { Note }
 import ./piano { Piano }
 import ./sea
 import ./tuner
+import ./tuning { Cents }
 
 var keyboard = Piano()
 pub var octave: Octave = 3
@@ -26,6 +27,10 @@ pub fn key_down(code: Str, note: Note) {
 pub fn key_up(code: Str) { @keyboard.key_up(code) }
 
 pub fn lift_all_keys() { @keyboard.lift_all_keys() }
+
+pub fn nudge(note: Note, cents: Cents) { @keyboard.nudge(note, cents) }
+
+pub fn release(note: Note) { @keyboard.release(note) }
 
 pub fn release_all() { @keyboard.keep_only([], sea.motions) }
 

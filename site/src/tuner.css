@@ -1,10 +1,10 @@
 .setting { display: flex; align-items: center }
-.setting > :first-child { flex: 0 0 6rem }
+.setting > :first-child { flex: 0 0 min(6rem, 32%) }
 .setting > input { flex: 1; width: 0; min-height: 0; height: 1.5rem }
 button { flex: none; touch-action: manipulation }
 .concert-a { flex: 0 0 3.2rem; font-variant-numeric: tabular-nums; text-align: end; white-space: nowrap }
 
-.choices { display: grid; flex: 1; grid-template-columns: repeat(3, 1fr); gap: 0.25rem }
+.choices { display: grid; flex: 1; grid-template-columns: repeat(3, auto); gap: 0.25rem }
 .roots { grid-template-columns: repeat(6, 1fr) }
 
 label {

@@ -50,9 +50,12 @@ test "sliders that were saved before there was a tuning still load, and both are
   expect sliders(tab) == ["900", "5", "33"] and tuning_shown(tab) == "Equal, D, 440 Hz"
   for choice in ["Harmonic", "F♯", "A3"] { tab.click(choice) }
   tab.type("Concert A", "432")
+  tab.type("Nudge A3", "9")
   tab.reload()
   expect sliders(tab) == ["900", "5", "33"] and tuning_shown(tab) == "Harmonic, F♯, 432 Hz"
   expect held_notes(tab).is_empty()
+  tab.click("A3")
+  expect tab.value("Nudge A3") == "0"
 }
 
 test "a saved tuning that's out of range is ignored" {
