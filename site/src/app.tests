@@ -1,7 +1,26 @@
-import test_tabs { css, open_blank_tab, wait }
+import test_tabs { BrowserTab, css, open_blank_tab, wait }
 import ./helpers { canvas, held_notes, open_page, open_still_page, rippling_arms }
 
 with test_tabs
+
+fn open_phone(width: Int, height: Int) -> BrowserTab {
+  tab = open_blank_tab()
+  tab.add_touch_screen()
+  tab.resize(width, height)
+  tab.visit("/")
+  tab.set_frame_rate(2)
+  tab
+}
+
+// Turns eight notes on or off. Some have the longest names and ratios.
+fn toggle_eight_notes(tab: BrowserTab) {
+  for letter in ["a", "w", "s", "e", "f", "y", "j", "p"] { tab.press("shift+{letter}") }
+}
+
+fn scroll_to_end(tab: BrowserTab) {
+  tab.scroll_by("Pure", 0.0, 5000.0)
+  wait(1s)
+}
 
 test "the arms, the piano and the hint fit the window together" {
   set_time_limit(120s)
@@ -32,13 +51,80 @@ test "each card is below the arm that a tap there flicks" {
 }
 
 test "a phone can be played by touch alone" {
-  tab = open_blank_tab()
-  tab.add_touch_screen()
-  tab.resize(390, 800)
-  tab.visit("/")
-  tab.set_frame_rate(2)
+  tab = open_phone(390, 800)
   for note in ["D3", "F♯3"] { tab.tap(note) }
   expect held_notes(tab).sorted() == ["D3", "F♯3"] and tab.texts(css("kbd")).is_empty()
+}
+
+test "on a desktop, the squid stays in view from the tuning to the last held note" {
+  set_time_limit(120s)
+  (width, height) = each((1280, 720), (900, 600), (960, 1080), (700, 800))
+  tab = open_page()
+  tab.resize(width, height)
+  toggle_eight_notes(tab)
+  for control in ["Harmonic", "Nudge D♯4 up"] {
+    tab.click(control)
+    squid = tab.bounding_box(canvas)
+    expect squid.y >= -0.5 and squid.y + squid.height <= F64(height) + 0.5
+  }
+}
+
+test "a phone can be tuned by touch alone, and nothing is cut off" {
+  set_time_limit(120s)
+  (width, height) = each((320, 640), (390, 800), (667, 375))
+  tab = open_phone(width, height)
+  toggle_eight_notes(tab)
+  for control in ["Harmonic", "D♯", "Raise concert A", "Nudge D♯4 up", "Let C3 go"] {
+    tab.tap(control)
+    wait(1s)
+  }
+
+  tab.finger_down("Nudge D3", 40.0, 12.0)
+  tab.finger_move("Nudge D3", -10.0, 12.0)
+  tab.finger_up()
+  rows = tab.texts(css(".held-list tbody tr"))
+  expect rows[1] == "D3 15/8 −50¢ 142.01" and rows[6] == "D♯4 1/1 +1¢ 312.01"
+
+  tab.press("shift+a")
+  for part in ["html", ".setting", ".choices label", ".held-list", ".held-list td", ".cents"] {
+    expect not tab.overflows_horizontally(css(part))
+  }
+
+  (list, table) = (tab.bounding_box(css(".held-list")), tab.bounding_box(css("table")))
+  expect held_notes(tab).size == 8 and table.y + table.height <= list.y + list.height
+}
+
+test "notes that come and go shift neither the piano nor the tools, however far it's scrolled" {
+  set_time_limit(120s)
+  (width, height) = each((1280, 1000), (960, 1080), (390, 1200))
+  tab = open_page()
+  tab.resize(width, height)
+  for is_scrolled in [false, true] {
+    if is_scrolled { scroll_to_end(tab) }
+    before = tab.bounding_boxes(css(".piano, .tools"))
+    toggle_eight_notes(tab)
+    expect held_notes(tab).size == 8 and tab.bounding_boxes(css(".piano, .tools")) == before
+    if is_scrolled { scroll_to_end(tab) }
+    before_release = tab.bounding_boxes(css(".piano, .tools"))
+    toggle_eight_notes(tab)
+    wait(1s)
+    expect tab.bounding_boxes(css(".piano, .tools")) == before_release
+  }
+}
+
+test "nor does letting go of a note whose row has the focus, and has been scrolled out of sight" {
+  set_time_limit(120s)
+  (width, height) = each((1280, 720), (960, 1080))
+  tab = open_page()
+  tab.resize(width, height)
+  tab.key_down("h")
+  tab.click("Nudge A3 up")
+  tab.scroll_by("Nudge A3 up", 0.0, -5000.0)
+  wait(1s)
+  before = tab.bounding_box(css(".piano"))
+  tab.key_up("h")
+  wait(1s)
+  expect before.y > 0.0 and tab.bounding_box(css(".piano")) == before and held_notes(tab).is_empty()
 }
 
 test "random clicks and keys break nothing" {

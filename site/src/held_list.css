@@ -8,7 +8,7 @@
   overflow-anchor: none;
 }
 
-.held-list :global(.data-table) { overflow: visible; background: none }
+.held-list :global(.data-table) { position: relative; margin: 0; padding: 0; overflow: visible; background: none }
 .held-list :global(table) { width: 100%; min-width: 0; table-layout: fixed; background: none }
 .held-list :global(:is(thead, tr)) { --row-background: transparent; background: none }
 
@@ -59,7 +59,7 @@ button {
   .held-list :global(:is(th, td)) { height: auto; border: none; box-shadow: none }
   .held-list :global(:is([aria-label="Hz"], [data-label="Hz"])) { margin-inline-start: auto }
   .held-list :global([data-label="Nudge"]) { flex-basis: 100%; order: 1 }
-  .held-list :global(th[aria-label="Nudge"]) { position: absolute; clip-path: inset(50%) }
+  .held-list :global([aria-label="Nudge"]) { flex: 1; text-align: center }
 
   /* This keeps its buttons clear of the ones that let notes go. */
   .nudge { padding-inline-end: 2.3rem }
