@@ -19,6 +19,12 @@ pub type Piano {
   claim every method except [nudge, key_down] {
     every arm in 0..arm_count { @held.nudges[arm] == nudge_left(old @held, @held, arm) }
   }
+  // A note that goes on being held stays in its turn, and so keeps its voice.
+  claim every method except [key_down] {
+    every arm in 0..arm_count {
+      @held.owners[arm] != old @held.owners[arm] or @held.turns[arm] == old @held.turns[arm]
+    }
+  }
   // A note that's kept on stays on, whatever the keys do, until it's let go on purpose.
   claim every method except [release, keep_only] {
     every arm in 0..arm_count {

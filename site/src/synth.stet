@@ -127,6 +127,11 @@ pub fn Synth.play(edit self, tones: [Tone]) {
     voice.pitch.left == 0 or (i < old @voices.size and voice.turn == old @voices[i].turn)
   }
 
+  // Retuning never makes a still arm's voice sound.
+  claim every i, before in old @voices {
+    not is_silent(before) or @voices[i].to != before.to or is_silent(@voices[i])
+  }
+
   // A note that starts on a still arm is silent from its first sample.
   claim every i in old @voices.size..@voices.size {
     not is_flat(@voices[i].to) or is_silent(@voices[i])
@@ -144,11 +149,37 @@ pub fn Synth.play(edit self, tones: [Tone]) {
 
     invariant every i, before in old @voices {
       @voices[i].is_held
-        or (identical(@voices[i].to, before.to) and @voices[i].blend_left == before.blend_left)
+        or (identical(@voices[i].to, before.to)
+          and identical(@voices[i].from, before.from)
+          and @voices[i].blend_left == before.blend_left
+          and @voices[i].turn == before.turn)
     }
 
     invariant every i in old @voices.size..@voices.size {
       @voices[i].is_held and (not is_flat(@voices[i].to) or @voices[i].blend_left == 0)
+    }
+
+    invariant every i, before in old @voices {
+      @voices[i].to != before.to or identical(@voices[i].from, before.from)
+    }
+
+    // A voice that goes on with its note is left alone until that note's tone comes.
+    invariant every i, before in old @voices {
+      every at, its_tone in tones {
+        if before.plays(its_tone) and at < done {
+          is_retuned(before, @voices[i], its_tone, @sample_rate)
+        } else if before.plays(its_tone) {
+          @voices[i].plays(its_tone) and @voices[i].pitch == before.pitch
+        }
+      }
+    }
+
+    // Only such a voice can be gliding.
+    invariant every i, voice in @voices {
+      voice.pitch.left == 0
+        or (i < old @voices.size
+          and voice.turn == old @voices[i].turn
+          and (any its_tone in tones { voice.plays(its_tone) }))
     }
 
     stride = stride_of(tone.pitch, @sample_rate)

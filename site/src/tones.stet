@@ -39,6 +39,10 @@ pub fn of(held: Holds, tuned: Tuning, animal: Squid) -> List<Tone> {
 
   var tones = List<Tone>()
   for index, owner in held.owners {
+    invariant every tone in tones {
+      any earlier in 0..index { held.owners[earlier] == some(tone.note) }
+    }
+
     note = owner else continue
     pitch = tuned.pitch(note, held.nudges[index])
     tones.push(Tone {
