@@ -53,8 +53,11 @@ A pinch tugs when the hand is over two fifths of a gap to one side of the weight
 | Each held note owns exactly one arm. | No note has two arms, and no arm has two notes. Holding or letting go of one note never moves another, and a note is refused only when no arm is free. A note that's in the next chord too stays on its arm. A key that comes up lets its note go just when it's the last key holding it, and never if the note was kept on. | That the browser's keys and clicks are turned into the right notes, and that its menu lifts the letters. |
 | A new note takes the free arm with the most motion. | It does, given the arms' motions, and each of those is that arm's energy. A tie goes to the left. | That the page passes it the present motions. |
 | A note's wave is its own arm's outline. | The held notes make one tone each, with the wave of that note's arm. Given those tones, the synth has just one held voice for each, with that wave, and no other held voice. | That the wave has the outline's shape, that the samples follow the wave, and that the page keeps sending the synth the latest tones. |
-| A note's pitch stays fixed. | The rate at which a voice reads its wave depends only on its note. A new shape changes neither that rate nor the place that's being read. | That the rate is each note's true pitch, and that the sound repeats at that pitch while an arm is touched. |
-| A straight, still arm is silent. | An arm with no motion is straight, and its wave is zero throughout just when it's straight. A voice blends into a new wave in a fixed number of samples, however often that wave is sent again. Once it has blended into a zero wave, or if it started on one, it adds nothing to the synth's output. | That a blend takes 40 ms, that a note that's let go fades out, and what happens between the synth and the loudspeakers. An echo rings on for up to four seconds. |
+| A note's pitch is what the tuning and its nudge give, however its arm moves. | Each held note's tone has the pitch that's worked out from the tuning and its own nudge. Once any glide is over, its voice reads at just that rate, rounded by no more than 0.0005 Hz for any pitch up to 1,000 Hz and any sample rate from 3 to 768 kHz. A new shape changes neither that rate nor the place that's being read. | The ratios and the sums that give a pitch, which are compared with a plain model for every note of every tuning. That the sound repeats at that pitch while an arm is touched or clings. |
+| A retuned note glides. | Given new tones, no voice's pitch jumps. A held note whose pitch has changed starts a full glide from where it is, and one whose pitch hasn't is undisturbed. A glide never turns back or overshoots, and ends in a fixed number of samples. A new note doesn't glide, and nor does one that has been let go. | That a glide takes half a second, is even, and has no click or gap. That a note which is let go and at once held again reaches the synth as a new one. |
+| A nudge belongs to one held note. | Nudging changes that note's nudge and no other, and moves no note. A nudge lasts for as long as its note is held, whatever the keys and chords do. A free arm has none, and a new note starts with none. | That the list's controls nudge their own note. That tuning and nudging disturb no ripple or knot, and that a chord sets the root. |
+| The list has the held notes. | It has each one once, in the order of the piano's keys, with its own ratio, nudge and pitch, and no others. | What's drawn from that. |
+| A straight, still arm is silent. | An arm with no motion is straight, and its wave is zero throughout just when it's straight. A voice blends into a new wave in a fixed number of samples, however often that wave is sent again. Once it has blended into a zero wave, or if it started on one, it adds nothing to the synth's output, however it's retuned. | That a blend takes 40 ms, that a note that's let go fades out, and what happens between the synth and the loudspeakers. An echo rings on for up to four seconds. |
 | An untouched ripple always dies down. | At each tick, the squid loses at least a fixed share of its motion, clinging or not, and so does each arm that clings to none. In the end exactly none is left. | That ticks go on, even in a hidden tab, and how many seconds it all takes. That ripples die down under one pinch that keeps still, on clinging arms too. |
 | Arms that touch can cling. | Two arms start to cling only at a place where their lower parts meet or cross, or when they're joined, which brings them together. If they meet at a tick they always do, unless they're shy after a tug. | How long they're shy, that leading them together ends it, and how much of a ripple they trade. |
 | Arms cling until a tug separates them. | A pinch parts a pair just when it's a tug, given where the hand has been in the last second and which knots it has. A new pinch has just the knots described above, and once a pair has parted, that pinch can only tug it toward the arm's own side. A hand that has spent that second within a tenth of a gap of where it is parts nothing. Time, joining, the other tools and the fish never do by themselves, and nothing else on the page tugs but the link between two cards. After every tick, arms that were clinging are together at their knot, to within about a millionth of that gap. | That the pointer's place is turned into the right pull, that the hand remembers just its last second, and that it keeps a knot for as long as that lasts. That a yank is about as easy either way, that a gentle pull isn't one, and that the arms stay apart afterward. That the knot is drawn closed. A touch can open it until the next tick, which is 10 ms away. |
@@ -63,7 +66,7 @@ It's also proved that no touch leaves the arm that it touches with more than a s
 
 The proofs are about calls that return, so they don't rule out a panic, such as an overflow. Ranges, such as that of a flick's strength, are checked as the page runs wherever they aren't proved.
 
-The drawing, the gestures, the layout and the alert for a browser that won't start its sound are only tested. Most tests of the page need Chromium. So do the scripts in test/, which play the built page in it, measure its real output, break its audio in five ways, right-click a disabled button, and imitate a long press. They're skipped without it. The sound has been measured, but nobody has tuned it by ear.
+The drawing, the gestures, the layout and the alert for a browser that won't start its sound are only tested. Most tests of the page need Chromium. So do the scripts in test/, which play the built page in it, measure its real output and its pitches, break its audio in five ways, right-click a disabled button, and imitate a long press. They're skipped without it. The sound has been measured, but nobody has tuned it by ear.
 
 ## What the brief left open
 
@@ -73,6 +76,9 @@ The drawing, the gestures, the layout and the alert for a browser that won't sta
 - **A straight arm is silent even if it leans,** so two clinging arms can come to rest together.
 - **Two arms cling at one place.** After a tug they won't cling for eight seconds, unless you lead them together. The rest of the yank that parted a knot doesn't count as leading, until the hand has rested for a second or turned back.
 - **A still pinch calms a tangle,** which is a row of arms that cling at different heights. Their ripples die sooner while it's there, since it would otherwise feed them.
+- **The list is in the order of the piano's keys,** even where nudges take two neighbors past each other, so a row doesn't move while you nudge it. It keeps room for eight notes, so that the page never changes height.
+- **A note that's let go during a glide** fades at the pitch that it had reached. If it's held again at another pitch while it fades, both are heard.
+- **Tabs share one tuning,** as they share the sliders. So a chord in one tab sets the root in the others.
 - **If the browser won't start the sound,** the page says so. Where it only refused, as a phone does during a call, the next click or key tries again.
 
 ## Its limits
@@ -89,9 +95,9 @@ It's all in site/src.
 
 | Part | Files |
 |-|-|
-| The rules, which have no vars or views | `holds`, `piano`, `springs`, `arm`, `touches`, `squid`, `wave`, `tones`, `synth` |
+| The rules, which have no vars or views | `holds`, `piano`, `springs`, `arm`, `touches`, `squid`, `wave`, `tuning`, `listing`, `tones`, `glide`, `synth` |
 | Notes and gestures, which have none either | `notes`, `keys`, `chords`, `stage`, `hand`, `fish` |
 | The state | `sea`, `player`, `speaker` |
-| The views | `app`, `scene` with `paint_*`, `cards`, `hint`, `keyboard`, `toolbox`, `water` |
+| The views | `app`, `scene` with `paint_*`, `cards`, `hint`, `keyboard`, `toolbox`, `water`, `tuner`, `held_list` |
 
-The page uses Stet's look, icons and tooltips. It leaves widgets/shortcuts, since a piano needs to hear keys come up and goes by their places and not their letters. It leaves extra/gestures, which merges fingers into one pan or zoom, where here each finger touches an arm of its own.
+The page uses Stet's look, icons, tooltips and data table. It leaves widgets/shortcuts, since a piano needs to hear keys come up and goes by their places and not their letters. It leaves extra/gestures, which merges fingers into one pan or zoom, where here each finger touches an arm of its own. It leaves the select in widgets/menus for plain radio buttons, since a select takes the piano's letters to find its options.
