@@ -27,6 +27,8 @@ def expect_notes(browser, notes, what):
 with open_browser() as browser:
     browser.call("Emulation.setDeviceMetricsOverride",
                  width=1280, height=800, deviceScaleFactor=1, mobile=False)
+    # The page is taller than this window, and a scroll bar would move the arms from the places below.
+    browser.call("Emulation.setScrollbarsHidden", hidden=True)
     browser.load("addEventListener('contextmenu', () => window.wasLong = true)")
     browser.call("Emulation.setEmitTouchEventsForMouse", enabled=True, configuration="mobile")
     browser.ask("document.querySelector('[aria-label=Pinch]').click()")
