@@ -76,7 +76,7 @@ main > header p { margin: 0.6rem 0 0; color: var(--dim) }
 
 /* A desktop's upright window has that layout too, but there only the controls scroll, so that the
    squid stays in view. */
-@media (hover: hover) and (32rem <= width < 62rem) and (aspect-ratio < 5 / 4) and (height >= 36rem) {
+@media (not (pointer: coarse)) and (32rem <= width < 62rem) and (aspect-ratio < 5 / 4) and (height >= 36rem) {
   main { height: 100dvh }
   .controls { overflow-y: auto }
 }
