@@ -13,7 +13,7 @@ It's written in Stet, whose pages are experimental. It has only been tried in Ch
 
 Press **Start a drone**, and sweep across the glowing arms.
 
-- **Notes.** A click on the piano keeps a note on until the next click. The letters from A to ; hold notes while they're down, or turn them on and off with Shift. A letter alone leaves a note on if it's kept on already. Z and X change the octave. Escape lets go of every note, unless it's closing a tooltip. Leaving the window, or calling for the browser's menu with a mouse, lets go of the notes that letters are holding. A finger's or a pen's long press lets go of nothing.
+- **Notes.** A click on the piano keeps a note on until the next click. The letters from A to ; hold notes while they're down, or turn them on and off with Shift. A letter alone leaves a note on if it's kept on already. Z and X change the piano's octave. Escape lets go of every note, unless it's closing a tooltip. Leaving the window, or calling for the browser's menu with a mouse, lets go of the notes that letters are holding. A finger's or a pen's long press lets go of nothing.
 - **Touches.** Keys 1 to 4 choose **Flick**, **Stroke**, **Pinch** or **Stiffen**. Several fingers work at once.
 - **Clinging.** Two neighbors cling if their lower halves touch, and then trade ripples. To part them, pinch the knot and yank it either way. A gentle pull, or a still pinch beside it, draws both arms along.
 - **Cards.** The card below each arm shows its note and one cycle of its wave. Pressing it uses the chosen tool on that arm, and the link between two cards joins or parts their arms, so each tool can be used without a pointer.
@@ -31,12 +31,23 @@ Press **Start a drone**, and sweep across the glowing arms.
 | Pure | 1/1 | 16/15 | 9/8 | 6/5 | 5/4 | 4/3 | 45/32 | 3/2 | 8/5 | 5/3 | 9/5 | 15/8 |
 | Harmonic | 1/1 | 17/16 | 9/8 | 19/16 | 5/4 | 21/16 | 11/8 | 3/2 | 13/8 | 27/16 | 7/4 | 15/8 |
 
-- **A nudge** moves one held note from its tuned pitch, by whole cents from −50 to +50. It lasts while the note is held, through changes of tuning, octave and chord. It ends when the note is let go in any way, and never passes to the next note on that arm.
+- **A nudge** moves one held note from its tuned pitch, by whole cents from −50 to +50. It lasts while the note is held, through changes of tuning, octave and chord, and when the drone is moved. It ends when the note is let go in any way, and never passes to the next note on that arm.
 - **The list of held notes** runs from low to high, whichever octave the piano shows. Each has its name, its ratio unless the scale is Equal, its nudge, and its pitch to two decimals. There you can nudge a note, put its nudge back to 0, or let just that note go. The cards show the same pitch in whole hertz.
 - **A held note whose pitch changes glides there** in half a second, with no click, gap or overshoot. A change during a glide starts a new one from the pitch that it has reached. A note whose pitch comes out the same is undisturbed.
 - **A new note starts at its own pitch,** and one that's let go fades at the pitch that it had.
 - **Once any glide is over,** a held note sounds within 0.001 Hz of the pitch that the tuning and its nudge give, however its arm moves or clings.
 - **Tuning and nudging change only pitch.** They never move a note to another arm, disturb a ripple or a knot, or make a still arm sound.
+
+## Moving it
+
+**Drone down** and **Drone up** move the held notes by an octave, whether or not the piano shows them. The keys C and V do the same, once for each press, but not with Ctrl, Alt or Command.
+
+- **A moved note keeps its arm and its nudge,** and glides as a retuned note does. Once that's over, it sounds at twice or half the pitch that it had been tuned and nudged to.
+- **A note that can't move stays as it is,** and the others still move. It can't go below C2 or above E5, or onto a note that stays, since a note has only one arm. It can take the place of one that moves too. So Drone down leaves D2 and D3 where they are, but takes D3 and D4 to D2 and D3.
+- **A button is disabled when it would move nothing,** and its key then does nothing.
+- **A moved note goes by its new name** on the piano, the cards and the list, and its arm has that name's color. Its old key is free to be held as a new note.
+- **It's held as it was.** One that was kept on is still kept on, and one that a letter is holding is let go when that letter comes up.
+- **Moving changes only the notes.** It flicks nothing, disturbs no ripple or knot, and never makes a still arm sound. The piano's octave and the tuning stay as they are.
 
 ## What a tug is
 
