@@ -1,5 +1,6 @@
 // Which note owns which arm, and how far it's nudged.
-import ./notes { Note }
+import arrays
+import ./notes { Direction, Note }
 import ./tuning { Cents }
 
 pub const arm_count = 8
@@ -18,8 +19,8 @@ pub type Holds {
 }
   // A free arm has no nudge to pass on.
   claim every arm in 0..arm_count { @owners[arm] is not none or @nudges[arm] == 0 }
-  // An arm starts a new turn just when it gets a note.
-  claim every method {
+  // An arm starts a new turn just when it gets a note. One that's moved is still in its turn.
+  claim every method except [move] {
     every arm in 0..arm_count {
       is_taken = @owners[arm] is not none and @owners[arm] != old @owners[arm]
       @turns[arm] == old @turns[arm] + if is_taken { 1 } else { 0 }
@@ -107,4 +108,26 @@ pub fn Holds.nudge(edit self, note: Note, cents: Cents) {
   }
 
   if @owners.find(some(note)) is some(arm) { @nudges[arm] = cents }
+}
+
+// Where a held note goes when the drone is moved. The notes in its way move too, so all that it
+// needs is a free key, some octaves that way.
+pub fn Holds.destination(self, note: Note, direction: Direction) -> Note {
+  var beyond = note
+  while @has(beyond) {
+    beyond = Note.of(beyond + direction.semitones) else return note
+  }
+
+  note + direction.semitones
+}
+
+pub fn Holds.can_move(self, direction: Direction) -> Bool {
+  @owners.any(owner => owner is some(note) and @destination(note, direction) != note)
+}
+
+// Moves each note that can by an octave, on its own arm.
+pub fn Holds.move(edit self, direction: Direction) {
+  claim @nudges == old @nudges and @turns == old @turns
+
+  @owners = arrays.map(@owners, owner => owner.map(note => @destination(note, direction)))
 }

@@ -6,6 +6,12 @@ pub type Note = Int where 36 <= it <= 76
 // A note's name without its octave, in semitones above C.
 pub type PitchClass = Int where 0 <= it < 12
 
+// The two ways to move a note by an octave.
+pub table Direction | semitones: Int {
+  down | -12
+  up   | 12
+}
+
 pub const names: [Str; 12] = ["C", "C♯", "D", "D♯", "E", "F", "F♯", "G", "G♯", "A", "A♯", "B"]
 
 pub fn name(note: Note) -> Text { "{names[note % 12]}{note / 12 - 1}" }

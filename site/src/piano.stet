@@ -1,6 +1,6 @@
 // The notes that are held, and the computer keys that are holding some of them.
 import ./holds { ArmIndex, Holds, arm_count }
-import ./notes { Note }
+import ./notes { Direction, Note }
 import ./tuning { Cents }
 
 type Motions = [Int; arm_count]
@@ -13,10 +13,11 @@ pub type Piano {
 }
   // The note that a key is holding has an arm.
   claim every _, note in @typed { owns_an_arm(@held, note) }
-  // For as long as a note is held, it stays on the same arm.
-  claim every method except [key_down] { stay_put(old @held, @held) }
+  // For as long as a note is held, it stays on the same arm. These claims know a note by its name,
+  // so `move` has its own.
+  claim every method except [key_down, move] { stay_put(old @held, @held) }
   // A nudge lasts for as long as its note is held, and no other note gets it.
-  claim every method except [nudge, key_down] {
+  claim every method except [nudge, key_down, move] {
     every arm in 0..arm_count { @held.nudges[arm] == nudge_left(old @held, @held, arm) }
   }
   // A note that goes on being held stays in its turn, and so keeps its voice.
@@ -26,7 +27,7 @@ pub type Piano {
     }
   }
   // A note that's kept on stays on, whatever the keys do, until it's let go on purpose.
-  claim every method except [release, keep_only] {
+  claim every method except [release, keep_only, move] {
     every arm in 0..arm_count {
       if old @held.owners[arm] is some(note) and not is_typed(old @typed, note) {
         @held.owners[arm] == some(note) and not is_typed(@typed, note)
@@ -107,6 +108,15 @@ pub fn Piano.nudge(edit self, note: Note, cents: Cents) {
   }
 
   @held.nudge(note, cents)
+}
+
+// Moves the drone by an octave. A key that's holding a note goes on holding it.
+pub fn Piano.move(edit self, direction: Direction) {
+  claim @held.nudges == old @held.nudges and @held.turns == old @held.turns
+
+  for _, edit note in @typed { note = @held.destination(note, direction) }
+
+  @held.move(direction)
 }
 
 // Keeps just these notes on, and lets go of any others.

@@ -1,4 +1,5 @@
-// With ten notes and three keys, steps often meet on one note, and the arms can run out.
+// With ten notes and three keys, steps often meet on one note, and the arms can run out. Moves take
+// those notes to the other octaves, where they get in each other's way.
 type FewNotes = Note where 48 <= it < 58
 type Code = a | s | d
 
@@ -9,6 +10,7 @@ type Step =
   | more(from: FewNotes)
   | chord(from: FewNotes)
   | nudge(FewNotes, Cents)
+  | move(Direction)
   | leave
 
 const motions = [5, 90, 0, 40, 90, 7, 0, 60]
@@ -31,6 +33,16 @@ fn model_hold(edit model: List<Sounding>, note: Note, codes: [Code]) -> Bool {
 fn model_lift(edit model: List<Sounding>, code: Code) {
   model.retain(it => it.codes != [code])
   for edit sounding in model { sounding.codes.retain(other => other != code) }
+}
+
+// The notes go one at a time, from the end that they're heading for.
+fn model_move(edit model: List<Sounding>, direction: Direction) {
+  by = if direction == :up { 12 } else { -12 }
+  model.sort_by(it => -by * it.note)
+  for at in 0..model.size {
+    target = model[at].note + by
+    if 36 <= target <= 76 and model.all(it => it.note != target) { model[at].note = target }
+  }
 }
 
 test "keys and clicks hold the same notes on the same arms, with the same nudges, as a plain list does" (
@@ -67,6 +79,12 @@ test "keys and clicks hold the same notes on the same arms, with the same nudges
         if model.find_where(it => it.note == note) is some(at) { model[at].nudge = cents }
         piano.nudge(note, cents)
       }
+      :move(direction) => {
+        (before, could_move) = (piano.held.owners, piano.held.can_move(direction))
+        model_move(edit model, direction)
+        piano.move(direction)
+        expect could_move == (piano.held.owners != before)
+      }
       :leave => {
         model.retain(it => it.codes.is_empty())
         piano.lift_all_keys()
@@ -97,4 +115,18 @@ test "a nudge ends however its note is let go, and the next note on that arm has
 
   _ = piano.key_down("s", next, motions)
   expect piano.held.owners[1] is not none and piano.held.nudges == [0; 8]
+}
+
+test "each key lets go of its own moved note, though another has taken that note's old name" {
+  var piano = Piano()
+  _ = piano.key_down("s", 50, motions)
+  for code in ["l", "a"] { _ = piano.key_down(code, 62, motions) }
+
+  _ = piano.keep_on(38, motions)
+  piano.move(:up)
+  expect piano.held.owners == [none, 62, none, none, 74, none, none, 50]
+  for code in ["s", "l"] { piano.key_up(code) }
+  expect piano.held.owners == [none, none, none, none, 74, none, none, 50]
+  piano.key_up("a")
+  expect piano.held.owners == [none, none, none, none, none, none, none, 50]
 }

@@ -59,6 +59,16 @@ test "the root has exactly its Equal pitch, so a change of scale leaves it alone
   expect rooted.pitch(note, nudge) == Tuning { ..tuning, scale: :equal }.pitch(note, nudge)
 }
 
+test "a note an octave up has the same ratio and twice the pitch, with any tuning and nudge" (
+  tuning: Tuning,
+  nudge: Cents,
+) {
+  for note in 36..=64 {
+    expect tuning.ratio(note + 12) == tuning.ratio(note)
+    expect tuning.pitch(note + 12, nudge).is_near(2.0 * tuning.pitch(note, nudge), 1e-9)
+  }
+}
+
 test "Dusk and Dawn have the pitches that were worked out by hand" {
   dusk: List<Note> = [50, 53, 57, 60, 64]
   expect pitches(Tuning { root: 7 }, dusk) == "146.83 174.61 220.00 261.63 329.63"
