@@ -46,11 +46,9 @@ pub type Synth { sample_rate: F64, voices: List<Voice> = [] }
   claim every voice in @voices {
     voice.blend_left <= voice.blend_length == length_of(blend_seconds, @sample_rate)
   }
-  // No two voices play the same note from the same arm, in the same turn.
+  // No two voices are for the same turn of the same arm.
   claim every i, a in @voices {
-    every j, b in @voices {
-      i == j or a.note != b.note or a.pan != b.pan or a.turn != b.turn
-    }
+    every j, b in @voices { i == j or a.pan != b.pan or a.turn != b.turn }
   }
 
 pub fn Synth.new(sample_rate: F64) -> Synth {
@@ -59,9 +57,9 @@ pub fn Synth.new(sample_rate: F64) -> Synth {
   Synth { sample_rate }
 }
 
-pub spec fn has_each_note_once(tones: [Tone]) -> Bool {
+pub spec fn has_each_note_and_arm_once(tones: [Tone]) -> Bool {
   every i, a in tones {
-    every j, b in tones { i == j or a.note != b.note }
+    every j, b in tones { i == j or (a.note != b.note and a.pan != b.pan) }
   }
 }
 
@@ -85,7 +83,7 @@ spec fn is_retuned(before: Voice, after: Voice, tone: Tone, sample_rate: F64) ->
 
 // Plays these tones from now on, and lets any others fade.
 pub fn Synth.play(edit self, tones: [Tone]) {
-  proved require has_each_note_once(tones)
+  proved require has_each_note_and_arm_once(tones)
 
   // Each tone has a held voice with its wave and its pitch, and no other voice is held.
   claim every tone in tones {
@@ -104,10 +102,15 @@ pub fn Synth.play(edit self, tones: [Tone]) {
   // No voice that was sounding is cut off, or jumps to another pitch or place in its cycle.
   claim @voices.size >= old @voices.size
   claim every i, before in old @voices {
-    @voices[i].note == before.note
+    @voices[i].pan == before.pan
       and @voices[i].pitch.stride() == before.pitch.stride()
       and @voices[i].phase == before.phase
       and @voices[i].volume == before.volume
+  }
+
+  // A voice changes its note only when that note is moved.
+  claim every i, before in old @voices {
+    @voices[i].note == before.note or (any tone in tones { before.plays(tone) })
   }
 
   // Sending the same wave again doesn't put off the end of a blend.
@@ -195,6 +198,7 @@ pub fn Synth.play(edit self, tones: [Tone]) {
       })
     }
 
+    @voices[at].note = tone.note
     @voices[at].turn = tone.turn
     @voices[at].pitch.head_for(stride, length_of(glide_seconds, @sample_rate))
     @voices[at].follow(tone.wave)
@@ -243,9 +247,8 @@ fn voice_for(voices: [Voice], tone: Tone, stride: Stride) -> Int? {
   voices.find_where(it => it.note == tone.note and it.pan == tone.pan and it.pitch.to == stride)
 }
 
-fn Voice.plays(self, tone: Tone) -> Bool {
-  @note == tone.note and @pan == tone.pan and @turn == tone.turn
-}
+// This goes by the arm and its turn, so a note that's moved by an octave keeps its voice.
+fn Voice.plays(self, tone: Tone) -> Bool { @pan == tone.pan and @turn == tone.turn }
 
 fn Voice.follow(edit self, latest: Wave) {
   // A new shape doesn't disturb the reading.

@@ -51,10 +51,11 @@ fn sounding(tones: [Tone]) -> Synth {
 }
 
 test "two notes each play their own wave at their own pitch" {
-  var synth = sounding([tone_of(a2, sine(1), pan: 0.0), tone_of(a2 + 12, sine(3), pan: 0.0)])
+  var synth = sounding([tone_of(a2, sine(1), pan: 0.0), tone_of(a2 + 12, sine(3), pan: 0.5)])
 
   heard = left_of(listen(edit synth, 0.5))
-  for frequency in [110.0, 660.0] { expect strength_at(heard, frequency).is_near(0.125, 0.001) }
+  expect strength_at(heard, 110.0).is_near(0.125, 0.001)
+  expect strength_at(heard, 660.0).is_near(0.125 * 0.5.sqrt(), 0.001)
   for frequency in [108.0, 220.0, 330.0] { expect strength_at(heard, frequency) < 0.001 }
 }
 
@@ -292,4 +293,68 @@ test "a note that's nudged to the pitch of its own fading voice still glides the
 
   expect synth.voices.map(voice => voice.is_held) == [false, true]
   expect synth.voices[1].pitch.left == 22_000
+}
+
+const a3 = a2 + 12
+const a4 = a2 + 24
+
+test "a moved note glides an octave in half a second, with no click or gap" {
+  var synth = sounding([tone_of(a3, sine(1))])
+  before = keep_playing(edit synth, [tone_of(a3, sine(1))], 0.025)
+  glide = keep_playing(edit synth, [tone_of(a4, sine(1))], 0.5)
+  after = keep_playing(edit synth, [tone_of(a4, sine(1))], 0.2)
+  rising = pitches_of(glide)
+  expect 220.0 < rising[0] < 225.0 and pitches_of(glide[11_000..])[0].is_near(330.0, 2.5)
+  for i in 1..rising.size { expect rising[i - 1] < rising[i] < 440.0 }
+  expect is_steady_at(pitches_of(after), 440.0) and synth.voices.size == 1
+
+  // The sine wave itself moves by up to 0.0079 in a sample.
+  heard = before + glide + after
+  for i in 1..heard.size { expect (heard[i] - heard[i - 1]).abs() < 0.0079 }
+  for part in heard.chunks(220) { expect peak(part) > 0.124 }
+}
+
+test "a note that's moved down and soon up again turns back from the pitch that it had reached" {
+  var synth = sounding([tone_of(a4, sine(1))])
+  falling = pitches_of(keep_playing(edit synth, [tone_of(a3, sine(1))], 0.2))
+  back = pitches_of(keep_playing(edit synth, [tone_of(a4, sine(1))], 0.5))
+  expect falling[falling.size - 1].is_near(352.0, 2.0) and back[0].is_near(352.0, 2.0)
+  for i in 1..back.size { expect back[i - 1] < back[i] < 440.0 }
+  expect is_steady_at(pitches_of(keep_playing(edit synth, [tone_of(a4, sine(1))], 0.1)), 440.0)
+}
+
+test "a note that can't move never wavers, while another glides down beside it" {
+  d2 = tone_of(38, sine(1))
+  var alone = sounding([d2]), together = sounding([d2, tone_of(48, sine(1), pan: 1.0)])
+  heard = keep_playing(edit together, [d2, tone_of(36, sine(1), pan: 1.0)], 0.6)
+  for i, sample in keep_playing(edit alone, [d2], 0.6) { expect heard[i].is_near(sample, 1e-12) }
+}
+
+test "a note that moves to another's old name glides there on its own arm" {
+  var synth = sounding([tone_of(a2, sine(1)), tone_of(a3, sine(1), pan: 1.0)])
+  moved: List<Tone> = [tone_of(a3, sine(1)), tone_of(a4, sine(1), pan: 1.0)]
+  expect 110.0 < pitches_of(keep_playing(edit synth, moved, 0.5))[0] < 115.0
+  expect is_steady_at(pitches_of(keep_playing(edit synth, moved, 0.1)), 220.0)
+  expect synth.voices.size == 2
+}
+
+test "a new note on a moved note's old key starts at its own pitch, while that one glides away" {
+  nudged = Tone { ..tone_of(a3, sine(1), pan: 1.0), pitch: Tuning {}.pitch(a3, -7) }
+  moved = Tone { ..nudged, note: a4, pitch: Tuning {}.pitch(a4, -7) }
+  var synth = sounding([nudged])
+  heard = keep_playing(edit synth, [tone_of(a3, sine(1)), moved], 0.3)
+  expect is_steady_at(pitches_of(heard[3000..]), 220.0)
+}
+
+test "a new note an octave from its arm's last one doesn't glide" {
+  var synth = sounding([tone_of(a3, wave.silence)])
+  heard = keep_playing(edit synth, [Tone { ..tone_of(a4, sine(1)), turn: 2 }], 0.3)
+  expect is_steady_at(pitches_of(heard[3000..]), 440.0)
+}
+
+test "a note on a still arm is exactly silent, however it's moved" {
+  var synth = Synth(rate)
+  for note in [50, 62, 74, 62] {
+    expect peak(keep_playing(edit synth, [tone_of(note, wave.silence)], 0.3)) == 0.0
+  }
 }

@@ -2,7 +2,7 @@
 import ./arm { energy }
 import ./holds { ArmIndex, Holds, arm_count }
 import ./squid { Squid }
-import ./synth { Share, Tone, has_each_note_once }
+import ./synth { Share, Tone, has_each_note_and_arm_once }
 import ./tuning { Tuning }
 import ./wave
 
@@ -18,7 +18,7 @@ spec fn is_tone_of(tone: Tone, held: Holds, tuned: Tuning, animal: Squid, index:
 pub fn of(held: Holds, tuned: Tuning, animal: Squid) -> List<Tone> {
   // Each held note has just one tone, which has its own pitch and its arm's wave, and there are no
   // others.
-  claim has_each_note_once(result)
+  claim has_each_note_and_arm_once(result)
   claim every index in 0..arm_count {
     held.owners[index] is none
       or (any tone in result { is_tone_of(tone, held, tuned, animal, index) })

@@ -1,3 +1,4 @@
+import ./notes { Direction }
 import ./touches
 
 fn rippling_unalike() -> Squid {
@@ -49,4 +50,21 @@ test "a note that's let go and held again on the same arm is in a new turn" {
   }
 
   expect turns == [1, 1, 2]
+}
+
+test "a moved note's tone has twice or half its pitch, and is otherwise the same" {
+  (direction, factor) = each((Direction.up, 2.0), (Direction.down, 0.5))
+  (animal, tuned) = (rippling_unalike(), Tuning { scale: :harmonic })
+  var held = Holds()
+  for note in [64, 52, 57] { _ = held.hold(note, animal.motions()) }
+
+  held.nudge(52, -7)
+  before = of(held, tuned, animal)
+  held.move(direction)
+  after = of(held, tuned, animal)
+  expect after.size == 3
+  for i, tone in after {
+    expect tone.pitch.is_near(factor * before[i].pitch, 1e-9)
+    expect tone == Tone { ..before[i], note: tone.note, pitch: tone.pitch }
+  }
 }
