@@ -57,6 +57,8 @@ fn press(event: KeyEvent) {
   match event.code {
     "KeyZ" => player.shift_octave(-1)
     "KeyX" => player.shift_octave(1)
+    "KeyC" => player.move_drone(:down)
+    "KeyV" => player.move_drone(:up)
     "Digit1" => sea.choose(:flick)
     "Digit2" => sea.choose(:stroke)
     "Digit3" => sea.choose(:pinch)

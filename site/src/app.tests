@@ -56,6 +56,20 @@ test "a phone can be played by touch alone" {
   expect held_notes(tab).sorted() == ["D3", "F♯3"] and tab.texts(css("kbd")).is_empty()
 }
 
+test "a finger moves the drone on a phone, and neither button is cut off" {
+  set_time_limit(120s)
+  (width, height) = each((320, 640), (667, 375))
+  tab = open_phone(width, height)
+  tab.tap("D3")
+  for (button, note) in [("Drone up", "D4"), ("Drone down", "D3")] {
+    tab.tap(button)
+    wait(1s)
+    expect held_notes(tab) == [note] and not tab.overflows_horizontally(button)
+  }
+
+  for part in ["html", ".moves"] { expect not tab.overflows_horizontally(css(part)) }
+}
+
 test "on a desktop, the squid stays in view from the tuning to the last held note" {
   set_time_limit(120s)
   (width, height) = each((1280, 720), (900, 600), (960, 1080), (700, 800))

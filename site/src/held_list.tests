@@ -1,17 +1,10 @@
-import test_tabs { BrowserTab, css, open_tab, wait }
+import test_tabs { css, open_tab, wait }
 import ./helpers {
-  drawn_wave, held_notes, open_page, open_still_page, owners, rippling_arms, tuning_shown,
+  arms, drawn_wave, held_notes, open_page, open_still_page, owners, rippling_arms, rows,
+  tuning_shown,
 }
 
 with test_tabs
-
-// Each row, as in "F3 6/5 0¢ 176.20".
-fn rows(tab: BrowserTab) -> List<Text> { tab.texts(css(".held-list tbody tr")) }
-
-// The note on each arm, or "" if it's free.
-fn arms(tab: BrowserTab) -> List<Text> {
-  owners(tab).map(text => if text.ends_with("Hz") { text.cut(' ').0 } else { "" })
-}
 
 test "Equal has no ratios, and its root makes no difference" {
   tab = open_page()

@@ -32,6 +32,14 @@ pub fn held_notes(tab: BrowserTab) -> List<Text> {
   tab.texts(css(".cards .held .owner")).map(text => text.cut(' ').0)
 }
 
+// Each row of the list, as in "F3 6/5 0¢ 176.20".
+pub fn rows(tab: BrowserTab) -> List<Text> { tab.texts(css(".held-list tbody tr")) }
+
+// The note on each arm, or "" if it's free.
+pub fn arms(tab: BrowserTab) -> List<Text> {
+  owners(tab).map(text => if text.ends_with("Hz") { text.cut(' ').0 } else { "" })
+}
+
 // The heights of the wave on an arm's card.
 pub fn drawn_wave(tab: BrowserTab, index: Int) -> List<F64> {
   points = tab.attribute(css(".cards li:nth-child({index + 1}) polyline"), "points") else ""

@@ -40,7 +40,7 @@
 
 kbd { all: unset; font-weight: 700 }
 
-.chords { display: flex; flex-wrap: wrap; gap: 0.4rem }
-.chords button { border: 1px solid var(--line); border-radius: 2rem; background: var(--glass) }
-.chords button:enabled:hover { border-color: var(--dim) }
+.chords, .moves { display: flex; flex-wrap: wrap; gap: 0.4rem }
+:is(.chords, .moves) button { border: 1px solid var(--line); border-radius: 2rem; background: var(--glass) }
+:is(.chords, .moves) button:enabled:hover { border-color: var(--dim) }
 .chords > :last-child { margin-inline-start: auto }

@@ -33,7 +33,7 @@ pub view Keyboard() {
       for key in keys.in_octave(player.octave) key key.code { <PianoKey piano_key={key}/> }
     </div>
     <p class="aside keys-only">
-      "A click keeps a note on. A letter holds it while it’s down, or keeps it on with Shift. Z and X change the octave."
+      "A click keeps a note on. A letter holds it while it’s down, or keeps it on with Shift. Z and X change the octave. C and V move the drone down and up."
     </p>
     <div class="chords">
       for chord in Chord.all {
@@ -46,6 +46,26 @@ pub view Keyboard() {
         on.click={player.release_all()}
       >
         "Let go"
+      </button>
+    </div>
+    <div class="moves">
+      <button
+        class="small"
+        aria-keyshortcuts="C"
+        disabled={not player.held.can_move(:down)}
+        on.click={player.move_drone(:down)}
+      >
+        <Icon name={icons.arrow_down}/>
+        "Drone down"
+      </button>
+      <button
+        class="small"
+        aria-keyshortcuts="V"
+        disabled={not player.held.can_move(:up)}
+        on.click={player.move_drone(:up)}
+      >
+        <Icon name={icons.arrow_up}/>
+        "Drone up"
       </button>
     </div>
   </section>

@@ -1,7 +1,7 @@
 // The notes that are being held, and what's holding them.
 import ./chords { Chord }
 import ./keys { Octave }
-import ./notes { Note }
+import ./notes { Direction, Note }
 import ./piano { Piano }
 import ./sea
 import ./tuner
@@ -42,6 +42,8 @@ pub fn play_chord(chord: Chord) {
     if owner is not none { sea.use_on(index, :flick) }
   }
 }
+
+pub fn move_drone(direction: Direction) { @keyboard.move(direction) }
 
 pub fn shift_octave(by: Int) { @octave = Octave.of(@octave + by) else return }
 

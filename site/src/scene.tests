@@ -44,6 +44,13 @@ test "the arm that has a note takes its color" {
 
   // D is sea green, and a free arm is pink.
   expect lit.g > lit.r + 80 and unlit.r > unlit.g
+
+  // So is the D that it's moved to.
+  tab.click("Drone up")
+  wait(1s)
+  expect helpers.held_notes(tab) == ["D4"]
+  moved = tab.color_at(canvas, resting_x(0), 400.0)
+  expect moved.g > moved.r + 80
 }
 
 test "a pinched arm is drawn under the hand, and springs back when the window is left" {
