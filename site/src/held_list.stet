@@ -10,7 +10,9 @@ import ./tuning { Cents, Scale }
 pub view HeldList() {
   live entries = listing.of(player.held, tuner.chosen)
   live columns = columns_for(tuner.chosen.scale)
-  live table = data_table.table(@entries, entry => notes.name(entry.note), @columns)
+
+  // Rows don't go by name, so that the focus stays with a note that's moved.
+  live table = data_table.table(@entries, entry => "{entry.arm} {entry.turn}", @columns)
 
   <div class="held-list">
     <data_table.Table

@@ -159,3 +159,24 @@ test "a squid that's tuned and nudged ripples just as one that's left alone" {
   expect rippling_arms(tabs[0]).size == 8 and tabs[0].is_visible("Tug apart arms 4 and 5")
   for arm in 0..8 { expect drawn_wave(tabs[0], arm) == drawn_wave(tabs[1], arm) }
 }
+
+test "the focus stays with a moved note, and not with the one that takes its name" {
+  tab = open_page()
+  for note in ["D3", "D4"] { tab.click(note) }
+  tab.press_in("Nudge D4", "right")
+  tab.press("v")
+  tab.press("right")
+  expect rows(tab) == ["D4 0¢ 293.66", "D5 +2¢ 588.01"]
+}
+
+test "the focus stays with its note when a move changes the order of the rows" {
+  set_time_limit(120s)
+  (focused, expected) = each(("C3", "C2 +2¢ 65.48"), ("D2", "D2 +2¢ 73.50"))
+  tab = open_page()
+  for button in ["Octave down", "D2", "F2", "C3", "E3"] { tab.click(button) }
+  tab.press_in("Nudge {focused}", "right")
+  tab.press("c")
+  wait(1s)
+  tab.press("right")
+  expect rows(tab).filter(row => not row.contains(" 0¢ ")) == [expected]
+}

@@ -4,11 +4,14 @@ import ./holds { ArmIndex, Holds, arm_count }
 import ./notes { Note }
 import ./tuning { Cents, Ratio, Tuning }
 
-pub data Entry { note: Note, ratio: Ratio?, nudge: Cents, pitch: F64 }
+// A note keeps its arm and its turn when it's moved, though not its name.
+pub data Entry { note: Note, arm: ArmIndex, turn: Int, ratio: Ratio?, nudge: Cents, pitch: F64 }
 pub Entry is fields.Fields
 
 spec fn is_entry_of(entry: Entry, held: Holds, tuned: Tuning, arm: ArmIndex) -> Bool {
   held.owners[arm] == some(entry.note)
+    and entry.arm == arm
+    and entry.turn == held.turns[arm]
     and entry.ratio == tuned.ratio(entry.note)
     and entry.nudge == held.nudges[arm]
     and identical(entry.pitch, tuned.pitch(entry.note, held.nudges[arm]))
@@ -30,7 +33,14 @@ pub fn of(held: Holds, tuned: Tuning) -> List<Entry> {
   for arm, owner in held.owners {
     note = owner else continue
     nudge = held.nudges[arm]
-    entries.push(Entry { note, ratio: tuned.ratio(note), nudge, pitch: tuned.pitch(note, nudge) })
+    entries.push(Entry {
+      note,
+      arm,
+      turn: held.turns[arm],
+      ratio: tuned.ratio(note),
+      nudge,
+      pitch: tuned.pitch(note, nudge),
+    })
   }
 
   entries.sorted_by(entry => entry.note)

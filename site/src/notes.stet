@@ -8,8 +8,8 @@ pub type PitchClass = Int where 0 <= it < 12
 
 // The two ways to move a note by an octave.
 pub table Direction | semitones: Int {
-  down | -12
-  up   | 12
+  down              | -12
+  up                | 12
 }
 
 pub const names: [Str; 12] = ["C", "C♯", "D", "D♯", "E", "F", "F♯", "G", "G♯", "A", "A♯", "B"]
