@@ -1,0 +1,52 @@
+#!/usr/bin/env python3
+"""Moves the built page's drone in Chromium, and measures the pitches that its synth really plays."""
+import sys
+
+sys.dont_write_bytecode = True
+from chromium import open_browser
+from pitches import SETUP, expect_pitch, expect_silence, let_arms_rest
+
+# Neither A3 nor A4 has any sound in this band, so only a glide from one to the other fills it.
+BETWEEN = """
+window.shareBetween = () => {
+  synthEar.smoothingTimeConstant = 0
+  const decibels = new Float32Array(synthEar.frequencyBinCount)
+  synthEar.getFloatFrequencyData(decibels)
+  let between = 0, all = 0
+  decibels.forEach((level, bin) => {
+    const hertz = bin * synthEar.context.sampleRate / synthEar.fftSize, power = 10 ** (level / 10)
+    all += power
+    if (290 < hertz && hertz < 370) between += power
+  })
+  return between / all
+}
+"""
+
+
+def press_key(browser, letter):
+    browser.key("keyDown", letter)
+    browser.key("keyUp", letter)
+
+
+with open_browser() as browser:
+    browser.load(SETUP + BETWEEN)
+    browser.ask("slide('Ripples last', 4000)")
+    browser.key("keyDown", "h")
+    browser.wait_until("peak() > 0.003", "a note sounds")
+    expect_pitch(browser, 220, "A3 starts at 220")
+    browser.wait_until("shareBetween() < 0.001", "it has no sound from 290 to 370")
+    browser.ask("setInterval(() => window.hasGlided ||= shareBetween() > 0.05, 50)")
+    press_key(browser, "v")
+    browser.wait_until("window.hasGlided", "V takes it through those pitches")
+    expect_pitch(browser, 440, "it ends at 440")
+
+    browser.ask("press('Pure', 'Nudge A4 down')")
+    nudged = 440 * 2 ** (-7 / 12) * 3 / 2 * 2 ** (-1 / 1200)
+    expect_pitch(browser, nudged, "it's tuned and nudged")
+    for factor in [2, 4]:
+        browser.ask("press('Drone down')")
+        expect_pitch(browser, nudged / factor, "Drone down halves that pitch")
+
+    let_arms_rest(browser)
+    for button in ["Drone up", "Drone up", "Drone down"]:
+        expect_silence(browser, button)
