@@ -111,23 +111,53 @@ pub fn Holds.nudge(edit self, note: Note, cents: Cents) {
 }
 
 // Where a held note goes when the drone is moved. The notes in its way move too, so all that it
-// needs is a free key, some octaves that way.
+// needs is a free key, some octaves that way. No two keys are four octaves apart.
 pub fn Holds.destination(self, note: Note, direction: Direction) -> Note {
-  var beyond = note
-  while @has(beyond) {
-    beyond = Note.of(beyond + direction.semitones) else return note
-  }
-
-  note + direction.semitones
+  step = direction.semitones
+  has_room = [1, 2, 3].any(octaves => Note.of(note + octaves * step) is some(key) and not @has(key))
+  if has_room { note + step } else { note }
 }
 
 pub fn Holds.can_move(self, direction: Direction) -> Bool {
   @owners.any(owner => owner is some(note) and @destination(note, direction) != note)
 }
 
+// Each note goes an octave on its own arm, unless that's off the piano or onto a note that stays.
+pub spec fn is_moved(before: Holds, after: Holds, direction: Direction) -> Bool {
+  after.nudges == before.nudges
+    and after.turns == before.turns
+    and (every arm in 0..arm_count {
+      if before.owners[arm] is some(note) {
+        target = note + if direction == :up { 12 } else { -12 }
+        is_blocked = not (36 <= target <= 76) or stays(before, after, target)
+        after.owners[arm] is some(now) and now == if is_blocked { note } else { target }
+      } else {
+        after.owners[arm] is none
+      }
+    })
+}
+
+spec fn stays(before: Holds, after: Holds, key: Int) -> Bool {
+  any arm in 0..arm_count {
+    before.owners[arm] is some(note) and note == key and after.owners[arm] == some(note)
+  }
+}
+
 // Moves each note that can by an octave, on its own arm.
 pub fn Holds.move(edit self, direction: Direction) {
-  claim @nudges == old @nudges and @turns == old @turns
+  claim is_moved(old self, self, direction)
+  claim (@owners != old @owners) == old @can_move(direction)
+
+  // No note is lost, and none appears.
+  claim every arm in 0..arm_count { (@owners[arm] is none) == (old @owners[arm] is none) }
+
+  // A note has room just when the next one that way is free or has room itself.
+  prove every note: Note {
+    if @has(note) and Note.of(note + direction.semitones) is some(next) {
+      (@destination(note, direction) != note)
+        == (not @has(next) or @destination(next, direction) != next)
+    }
+  }
 
   @owners = arrays.map(@owners, owner => owner.map(note => @destination(note, direction)))
 }

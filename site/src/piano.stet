@@ -112,7 +112,23 @@ pub fn Piano.nudge(edit self, note: Note, cents: Cents) {
 
 // Moves the drone by an octave. A key that's holding a note goes on holding it.
 pub fn Piano.move(edit self, direction: Direction) {
-  claim @held.nudges == old @held.nudges and @held.turns == old @held.turns
+  claim holds.is_moved(old @held, @held, direction)
+  claim (@held.owners != old @held.owners) == old @held.can_move(direction)
+
+  // Each key is on the same arm as before, so no note is stuck on, and none that's kept on gains a
+  // key.
+  claim every code, _ in @typed { (old @typed).has(code) }
+  claim every code, note in old @typed {
+    every arm in 0..arm_count {
+      old @held.owners[arm] != some(note) or @typed.get(code) == @held.owners[arm]
+    }
+  }
+
+  claim every arm in 0..arm_count {
+    if old @held.owners[arm] is some(before) and @held.owners[arm] is some(after) {
+      is_typed(@typed, after) == is_typed(old @typed, before)
+    }
+  }
 
   for _, edit note in @typed { note = @held.destination(note, direction) }
 

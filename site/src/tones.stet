@@ -40,10 +40,14 @@ pub fn of(held: Holds, tuned: Tuning, animal: Squid) -> List<Tone> {
   var tones = List<Tone>()
   for index, owner in held.owners {
     invariant every tone in tones {
-      any earlier in 0..index { held.owners[earlier] == some(tone.note) }
+      any earlier in 0..index { is_tone_of(tone, held, tuned, animal, earlier) }
     }
 
     note = owner else continue
+    prove every earlier in 0..index { pan_of(earlier) != pan_of(index) } by {
+      pans_differ(earlier, index)
+    }
+
     pitch = tuned.pitch(note, held.nudges[index])
     tones.push(Tone {
       note,
@@ -56,5 +60,7 @@ pub fn of(held: Holds, tuned: Tuning, animal: Squid) -> List<Tone> {
 
   tones
 }
+
+proof fn pans_differ(a: ArmIndex, b: ArmIndex) { claim a == b or pan_of(a) != pan_of(b) }
 
 fn pan_of(index: ArmIndex) -> Share { 0.2 + 0.6 * F64(index) / F64(arm_count - 1) }
