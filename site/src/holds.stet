@@ -1,5 +1,4 @@
 // Which note owns which arm, and how far it's nudged.
-import arrays
 import ./notes { Direction, Note }
 import ./tuning { Cents }
 
@@ -159,5 +158,10 @@ pub fn Holds.move(edit self, direction: Direction) {
     }
   }
 
-  @owners = arrays.map(@owners, owner => owner.map(note => @destination(note, direction)))
+  var moved: [Note?; arm_count] = [none; arm_count]
+  for arm, owner in @owners {
+    moved[arm] = owner.map(note => @destination(note, direction))
+  }
+
+  @owners = moved
 }

@@ -115,8 +115,7 @@ pub fn Piano.move(edit self, direction: Direction) {
   claim holds.is_moved(old @held, @held, direction)
   claim (@held.owners != old @held.owners) == old @held.can_move(direction)
 
-  // Each key is on the same arm as before, so no note is stuck on, and none that's kept on gains a
-  // key.
+  // Each key is on the same arm as before, so no note is left stuck, and no kept one gains a key.
   claim every code, _ in @typed { (old @typed).has(code) }
   claim every code, note in old @typed {
     every arm in 0..arm_count {
