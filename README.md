@@ -67,6 +67,7 @@ A pinch tugs when the hand is over two fifths of a gap to one side of the weight
 | A note's pitch is what the tuning and its nudge give, however its arm moves. | Each held note's tone has the pitch that's worked out from the tuning and its own nudge. Once any glide is over, its voice reads at just that rate, rounded by no more than 0.0005 Hz for any pitch up to 1,000 Hz and any sample rate from 3 to 768 kHz. A new shape changes neither that rate nor the place that's being read. | The ratios and the sums that give a pitch, which are compared with a plain model for every note of every tuning. That the sound repeats at that pitch while an arm is touched or clings. |
 | A retuned note glides. | Given new tones, no voice's pitch jumps. A held note whose pitch has changed starts a full glide from where it is, and one whose pitch hasn't is undisturbed. A glide never turns back or overshoots, and ends in a fixed number of samples. A new note doesn't glide, and nor does one that has been let go. | That a glide takes half a second, is even, and has no click or gap. That a note which is let go and at once held again reaches the synth as a new one. |
 | A nudge belongs to one held note. | Nudging changes that note's nudge and no other, and moves no note. A nudge lasts for as long as its note is held, whatever the keys and chords do. A free arm has none, and a new note starts with none. | That the list's controls nudge their own note. That tuning and nudging disturb no ripple or knot, and that a chord sets the root. |
+| The drone moves by an octave. | Each held note goes just an octave on its own arm, with its nudge, unless that's below C2, above E5 or onto a note that stays. Then it stays. None is lost or added. A letter goes on holding the note on the same arm, and a note that was kept on still is. The check that disables a button is true just when a move would change nothing. A moved note keeps its voice, so what's proved about glides and silence holds for it too. | That the new pitch is twice or half the old. That the buttons and keys move the right way, once for each press. That moving disturbs no ripple or knot, and leaves the piano's octave and the tuning alone. The names and colors that are shown. |
 | The list has the held notes. | It has each one once, in the order of the piano's keys, with its own ratio, nudge and pitch, and no others. | What's drawn from that. |
 | A straight, still arm is silent. | An arm with no motion is straight, and its wave is zero throughout just when it's straight. A voice blends into a new wave in a fixed number of samples, however often that wave is sent again. Once it has blended into a zero wave, or if it started on one, it adds nothing to the synth's output, however it's retuned. | That a blend takes 40 ms, that a note that's let go fades out, and what happens between the synth and the loudspeakers. An echo rings on for up to four seconds. |
 | An untouched ripple always dies down. | At each tick, the squid loses at least a fixed share of its motion, clinging or not, and so does each arm that clings to none. In the end exactly none is left. | That ticks go on, even in a hidden tab, and how many seconds it all takes. That ripples die down under one pinch that keeps still, on clinging arms too. |
@@ -89,6 +90,8 @@ The drawing, the gestures, the layout and the alert for a browser that won't sta
 - **A still pinch calms a tangle,** which is a row of arms that cling at different heights. Their ripples die sooner while it's there, since it would otherwise feed them.
 - **The list is in the order of the piano's keys,** even where nudges take two neighbors past each other, so a row doesn't move while you nudge it. It keeps room for eight notes, so that the page never changes height.
 - **A note that's let go during a glide** fades at the pitch that it had reached. If it's held again at another pitch while it fades, both are heard.
+- **A moved note keeps its row in the list,** and the focus if it has it, so the arrow keys go on nudging the same note.
+- **A move isn't always undone by the opposite one,** since a note that stayed for the first may move with the second.
 - **Tabs share one tuning,** as they share the sliders. So a chord in one tab sets the root in the others.
 - **If the browser won't start the sound,** the page says so. Where it only refused, as a phone does during a call, the next click or key tries again.
 
