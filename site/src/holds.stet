@@ -146,6 +146,11 @@ spec fn stays(before: Holds, after: Holds, key: Int) -> Bool {
 pub fn Holds.move(edit self, direction: Direction) {
   claim is_moved(old self, self, direction)
   claim (@owners != old @owners) == old @can_move(direction)
+  claim every arm in 0..arm_count {
+    if old @owners[arm] is some(note) {
+      @owners[arm] == some((old self).destination(note, direction))
+    }
+  }
 
   // No note is lost, and none appears.
   claim every arm in 0..arm_count { (@owners[arm] is none) == (old @owners[arm] is none) }

@@ -131,6 +131,10 @@ pub fn Piano.move(edit self, direction: Direction) {
 
   for _, edit note in @typed { note = @held.destination(note, direction) }
 
+  prove every code, note in old @typed {
+    @typed.get(code) == some(@held.destination(note, direction))
+  }
+
   @held.move(direction)
 }
 
