@@ -59,24 +59,63 @@ A pinch tugs when the hand is over two fifths of a gap to one side of the weight
 
 ## Its rules
 
-| Rule | Proved | Only tested |
-|-|-|-|
-| Each held note owns exactly one arm. | No note has two arms, and no arm has two notes. Holding or letting go of one note never moves another, and a note is refused only when no arm is free. A note that's in the next chord too stays on its arm. A key that comes up lets its note go just when it's the last key holding it, and never if the note was kept on. | That the browser's keys and clicks are turned into the right notes, and that its menu lifts the letters. |
-| A new note takes the free arm with the most motion. | It does, given the arms' motions, and each of those is that arm's energy. A tie goes to the left. | That the page passes it the present motions. |
-| A note's wave is its own arm's outline. | The held notes make one tone each, with the wave of that note's arm. Given those tones, the synth has just one held voice for each, with that wave, and no other held voice. | That the wave has the outline's shape, that the samples follow the wave, and that the page keeps sending the synth the latest tones. |
-| A note's pitch is what the tuning and its nudge give, however its arm moves. | Each held note's tone has the pitch that's worked out from the tuning and its own nudge. Once any glide is over, its voice reads at just that rate, rounded by no more than 0.0005 Hz for any pitch up to 1,000 Hz and any sample rate from 3 to 768 kHz. A new shape changes neither that rate nor the place that's being read. | The ratios and the sums that give a pitch, which are compared with a plain model for every note of every tuning. That the sound repeats at that pitch while an arm is touched or clings. |
-| A retuned note glides. | Given new tones, no voice's pitch jumps. A held note whose pitch has changed starts a full glide from where it is, and one whose pitch hasn't is undisturbed. A glide never turns back or overshoots, and ends in a fixed number of samples. A new note doesn't glide, and nor does one that has been let go. | That a glide takes half a second, is even, and has no click or gap. That a note which is let go and at once held again reaches the synth as a new one. |
-| A nudge belongs to one held note. | Nudging changes that note's nudge and no other, and moves no note. A nudge lasts for as long as its note is held, whatever the keys and chords do. A free arm has none, and a new note starts with none. | That the list's controls nudge their own note. That tuning and nudging disturb no ripple or knot, and that a chord sets the root. |
-| The drone moves by an octave. | Each held note goes just an octave on its own arm, with its nudge, unless that's below C2, above E5 or onto a note that stays. Then it stays. None is lost or added. A letter goes on holding the note on the same arm, and a note that was kept on still is. The check that disables a button is true just when a move would change nothing. A moved note keeps its voice, so what's proved about glides and silence holds for it too. | That the new pitch is twice or half the old. That the buttons and keys move the right way, once for each press. That moving disturbs no ripple or knot, and leaves the piano's octave and the tuning alone. The names and colors that are shown. |
-| The list has the held notes. | It has each one once, in the order of the piano's keys, with its own ratio, nudge and pitch, and no others. | What's drawn from that. |
-| A straight, still arm is silent. | An arm with no motion is straight, and its wave is zero throughout just when it's straight. A voice blends into a new wave in a fixed number of samples, however often that wave is sent again. Once it has blended into a zero wave, or if it started on one, it adds nothing to the synth's output, however it's retuned. | That a blend takes 40 ms, that a note that's let go fades out, and what happens between the synth and the loudspeakers. An echo rings on for up to four seconds. |
-| An untouched ripple always dies down. | At each tick, the squid loses at least a fixed share of its motion, clinging or not, and so does each arm that clings to none. In the end exactly none is left. | That ticks go on, even in a hidden tab, and how many seconds it all takes. That ripples die down under one pinch that keeps still, on clinging arms too. |
-| Arms that touch can cling. | Two arms start to cling only at a place where their lower parts meet or cross, or when they're joined, which brings them together. If they meet at a tick they always do, unless they're shy after a tug. | How long they're shy, that leading them together ends it, and how much of a ripple they trade. |
-| Arms cling until a tug separates them. | A pinch parts a pair just when it's a tug, given where the hand has been in the last second and which knots it has. A new pinch has just the knots described above, and once a pair has parted, that pinch can only tug it toward the arm's own side. A hand that has spent that second within a tenth of a gap of where it is parts nothing. Time, joining, the other tools and the fish never do by themselves, and nothing else on the page tugs but the link between two cards. After every tick, arms that were clinging are together at their knot, to within about a millionth of that gap. | That the pointer's place is turned into the right pull, that the hand remembers just its last second, and that it keeps a knot for as long as that lasts. That a yank is about as easy either way, that a gentle pull isn't one, and that the arms stay apart afterward. That the knot is drawn closed. A touch can open it until the next tick, which is 10 ms away. |
+The proofs cover the code that holds notes, moves the arms and steps through each wave. They share three gaps:
 
-It's also proved that no touch leaves the arm that it touches with more than a set amount of motion. That holds because each touch checks, and scales the arm down until it's under the limit. An arm that's fed by the ones that it clings to can gather more.
+- **The page around that code is only tested.** That's whether each key, click or touch does the right thing, whether the arms and the synth are kept up to date, and what's drawn.
+- **What you hear is only tested.** No proof says that a rippling arm makes any sound, or that the sound has the arm's shape.
+- **A panic isn't ruled out,** such as an overflow. A range that isn't proved, such as that of a flick's strength, is checked as the page runs.
 
-The proofs are about calls that return, so they don't rule out a panic, such as an overflow. Ranges, such as that of a flick's strength, are checked as the page runs wherever they aren't proved.
+Below, a *voice* is the part of the synth that plays one note, and a *tick* is one 10 ms step of the arms' motion.
+
+**Each held note owns exactly one arm.**
+- Proved: No note has two arms, and no arm has two notes. A note is refused only when no arm is free. Holding or letting go of one note never moves another, and a note that's in the next chord too stays on its arm. A letter's note is let go when the last letter holding it comes up, and not if it was kept on.
+
+**A new note takes the free arm with the most motion.**
+- Proved: A note that's clicked or typed does, and a tie goes to the left.
+- Only tested: That a chord's notes do too.
+
+**A note's wave is its own arm's outline.**
+- Proved: Each held note has just one voice, which is given the wave from that note's arm. No other voice is held.
+- Only tested: That the wave has the outline's shape.
+
+**A note's pitch is what the tuning and its nudge give, however its arm moves.**
+- Proved: Once any glide is over, a note's voice reads its wave at the pitch that was worked out for it, to within 0.0005 Hz. A new shape doesn't disturb that reading. This holds up to 1,000 Hz, at sample rates from 3 to 768 kHz.
+- Only tested: That the pitch is worked out rightly, which is checked for every note of every tuning. That the synth goes by the browser's sample rate.
+
+**A retuned note glides.**
+- Proved: A held note whose pitch changes glides from where it is, for a fixed time, and never jumps, turns back or overshoots. One whose pitch is the same is undisturbed. A new note doesn't glide, and nor does one that has been let go.
+- Only tested: That a glide takes half a second, is even, and has no click or gap. That a note which is let go and at once held again counts as new.
+
+**A nudge belongs to one held note.**
+- Proved: Nudging changes that note's nudge and no other, and moves no note to another arm. A nudge lasts for as long as its note is held, and a new note starts with none.
+- Only tested: That tuning and nudging disturb no ripple or knot.
+
+**The drone moves by an octave.**
+- Proved: Each held note goes just an octave, unless that's below C2, above E5 or onto a note that stays. Then it stays. None is lost or added. Each keeps its arm, its nudge and its voice, and is still held by the same letter, or still kept on. The check behind each button rightly says whether it would move anything.
+- Only tested: That the new pitch is twice or half the old. That moving disturbs no ripple or knot, and leaves the piano's octave and the tuning alone.
+
+**The list has the held notes.**
+- Proved: It has each one once, in the order of the piano's keys, with its own ratio, nudge and pitch, and no others.
+
+**A straight, still arm is silent.**
+- Proved: An arm with no motion is straight, and its wave is flat just when it's straight. A voice takes a fixed time to blend into a flat wave, and one that starts on a flat wave needs none. From then on it adds no sound, however it's retuned or moved.
+- Only tested: That the blend takes 40 ms, and that a note that's let go fades out. An echo rings on for up to four seconds.
+
+**An untouched ripple always dies down.**
+- Proved: While nothing touches it, the squid loses at least a fixed share of its motion at each tick, clinging or not. So does each arm that clings to none. In the end exactly none is left.
+- Only tested: That ticks go on in a hidden tab, and how many seconds it all takes. That ripples die down under one pinch that keeps still, on clinging arms too. REVIEWS.md has a case where a small one doesn't.
+
+**Arms that touch can cling.** After a tug, a pair is *shy* for a while, and won't.
+- Proved: Two arms start to cling only where their lower parts touch or cross, or when they're joined, which brings them together. If they touch there at a tick, they always cling, unless they're shy.
+- Only tested: That only a tug makes them shy, how long that lasts, and that leading them together ends it. How much of a ripple they trade.
+
+**Arms cling until a tug separates them.**
+- Proved: Given where a hand has been and which knots it has, its pinch parts a pair just when it's a tug, as "What a tug is" describes. A new pinch has just the knots described there, and loses one for good when that pair parts. A hand that has kept within a tenth of a gap of where it is parts nothing. Nor do time, joining, the other tools or the fish. After every tick, arms that were clinging are together at their knot, though a touch can open it until the next.
+- Only tested: That a real yank reaches the arm as a tug, and that a hand remembers just its last second. That a yank is about as easy either way, that a gentle pull isn't one, and that the arms stay apart afterward.
+- The link between two cards is the only other way to part them. That's proved, but not that no other control sets the link off.
+
+**No touch leaves the arm that it touches with more than a set amount of motion.**
+- Checked on every touch, which scales the arm down until it's under the limit. An arm that's fed by the ones that it clings to can gather more.
 
 The drawing, the gestures, the layout and the alert for a browser that won't start its sound are only tested. Most tests of the page need Chromium. So do the scripts in test/, which play the built page in it, measure its real output and its pitches, break its audio in five ways, right-click a disabled button, and imitate a long press. They're skipped without it. The sound has been measured, but nobody has tuned it by ear.
 
