@@ -37,3 +37,56 @@ This found two small bugs, and no lost setting, wrong pitch, stuck note or panic
 - **The claims.** Six slips were planted together in a copy, and all 186 claims were still proved. A chord ignored the arms' motions, the synth assumed 44.1 kHz, the synth played only zeros, a hand never pinched, arms went shy with no tug, and letting a note go joined or parted two arms. None is in the program. README.md now calls none of those things proved.
 
 Not tried: other browsers, a real phone, a screen reader, or listening by ear.
+
+## 2027-01-09, a second look, of 3e2864c
+
+The code is the same as above. This looked where that review didn't, and found four more bugs, all in the built page. Every touch was Chromium's imitation, on a screen of 390 by 844 unless another is named. Places are in the window's pixels, before any scrolling.
+
+### Bugs
+
+**1. On a phone, scrolling the page changes whichever slider the finger starts on.**
+
+- **Input.** Press Dusk, and scroll to the list. Put a finger near the right end of F3's slider, and swipe straight down by 200 pixels to get back to the piano. Or start the same swipe near the right end of Concert A, or of Volume.
+- **The right answer.** The page scrolls, and the drone stays as it was. Scrolling is the only way between the piano and the list there, and a nudge is meant to last while its note is held.
+- **What it did.** The page scrolled, and F3's nudge went from 0 to +49. Concert A went from 440 to 464, and Volume from 70 to 100, and both were saved for the next visit. Nothing gives the old value back. Of 60 swipes from random places over the sliders, the tuning and the list, 15 changed something.
+- **How far it goes.** A bare slider on an empty page does the same in Chromium. A swipe that starts on the thumb's middle changes nothing.
+
+**2. With Stroke, a resting finger that wavers by one pixel keeps the arm sounding.**
+
+- **Input.** Wait until the arms are still. Keep A3 on, which takes arm 1, and choose Stroke. Rest a finger at (51, 370), and let it waver between y = 370 and 371 a few times a second.
+- **The right answer.** The first touch's ripple dies. The ticket that mended tugs says that a hand that keeps still never works ripples up, and its case 4 counts a tremble of two pixels as still. Under Flick and Stiffen, the ripples did die with that tremble.
+- **What it did.** The sound peaked at 0.22 at first, and then stayed at 0.12 or 0.13 after 30, 60 and 90 seconds. With no waver it was 0.02 after 30 seconds, and gone after 60.
+- **How far it goes.** It needs the finger to be about midway between two weights, which are five pixels apart there. A mouse does it too, at (794, 497) in a window of 1280 by 800. Ripples last at its least doesn't stop it.
+
+**3. On a phone, flicking a knot's tails parts the knot.**
+
+- **Input.** Wait until the arms are still, and join arms 4 and 5. With Flick, tap the right-hand tail at (200, 481). That's on the canvas, six pixels above the link between the two cards.
+- **The right answer.** The tail is flicked, and the arms still cling. README.md says that no tool but a pinch parts them.
+- **What it did.** The tap went to "Tug apart arms 4 and 5", and they parted. With a fingertip 24 pixels wide, it did so from the last four of the eleven weights below the knot. With Stroke, that fingertip on the tip of a free arm 4 joined arms 3 and 4.
+- **How far it goes.** With Pinch chosen, the same places reached the arm.
+
+**4. At full volume, the sound clips.**
+
+- **Input.** In a window of 1280 by 800, set Volume and Echo to 100. Keep on the eight white keys from C3 to C4. Sweep across all the arms six times, back and forth, a second or so apart.
+- **The right answer.** No sample passes 1, which is the most that a loudspeaker is sent. test/listen.py asks for that at these settings, but it measures the left and right channels mixed together. The review above found no clipping either.
+- **What it did.** Measured one channel at a time, it reached 1.16, and passed 1 in 128 places in 17 seconds. Dusk reached 1.07. With Echo where it starts, the eight notes reached 1.10.
+- **How far it goes.** No place was longer than eight samples, and I couldn't listen to it. It didn't clip with Volume at 70 or 85 and Echo where it starts.
+
+### For the owner to decide
+
+- **Should a tremble count as a tug on a narrow phone?** Case 4 of the ticket that mended tugs presses half a gap beside a knot, and trembles by two pixels each way. The arms still cling at 390 wide, but part at 360 and 320, from either side. There, four pixels is over a tenth of a gap. So the page follows "What a tug is", and that rule disagrees with the case.
+
+### What was tried
+
+These found nothing more.
+
+- **Going back to the page,** both when the browser had kept it and when it hadn't, after another tab had changed the settings. The newer ones survived.
+- **Twenty minutes of Dusk and lanternfish,** in real time. Memory stayed under 5 MB, and nothing panicked. The sound had nine seconds of dropouts between minutes 6 and 10, while another test shared the machine, and none before or after.
+- **A slow processor.** At a sixth of the speed, quick yanks still parted a knot and gentle pulls didn't. At a twelfth, eight joined arms were drawn nine times a second.
+- **Yanks by finger,** at and below a knot, on a phone and a tablet. All 48 parted it.
+- **Sample rates** of 8, 16, 96 and 192 kHz. A3 was within 0.0001 Hz at each.
+- **A chord that changes the root.** The synth was sent the new notes at their new pitches from the start.
+- **Escape, Shift or Alt as the first key.** The next letter was heard.
+- **Other displays:** forced colors, a phone on its side, and a tablet.
+
+Not tried: other browsers, a real phone, a screen reader, or listening by ear.
