@@ -212,6 +212,16 @@ test "a finger that only trembles doesn't flick the arm that swings past it" {
   }
 }
 
+test "a stroking finger that wavers midway between two weights adds nothing" {
+  var animal = Squid(), finger = Hand(:stroke, Point { x: 425.0, y: 459.0 }, 0.0)
+  finger.press(edit animal, area)
+  pressed = copy animal
+  for step in 1..=300 {
+    finger.move(edit animal, area, Point { x: 425.0, y: 459.0 + F64(step % 2) }, F64(step) / 5.0)
+    expect animal == pressed
+  }
+}
+
 // Moves a pinching hand steadily to `x`, as time passes.
 fn draw_to(edit animal: Squid, edit finger: Hand, x: F64, ticks: Int) {
   from = copy finger.at

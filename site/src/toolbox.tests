@@ -65,6 +65,26 @@ test "two fingers pinch two arms at once, until the touch is interrupted" {
   expect swing(tab, 1) < 3.0 and swing(tab, 5) < 3.0
 }
 
+test "the ripple under a stroking mouse dies while it wavers, and a slow slide brings it back" {
+  set_time_limit(120s)
+  tab = open_still_page()
+  tab.click("Stroke")
+  tab.point_at(canvas, resting_x(3), 459.0)
+  tab.pointer_down()
+  for step in 1..=40 {
+    tab.point_at(canvas, resting_x(3), 459.0 + F64(step % 2))
+    wait(1s)
+  }
+
+  expect swing(tab, 3) < 0.2
+  for down in 1..=30 {
+    tab.point_at(canvas, resting_x(3), 459.0 + F64(down))
+    wait(100ms)
+  }
+
+  expect swing(tab, 3) > 2.0
+}
+
 test "a mouse that only passes over the arms leaves them alone" {
   set_time_limit(120s)
   tab = open_still_page()
