@@ -111,6 +111,14 @@ pub fn Hand.move(edit self, edit animal: Squid, area: Stage, to: Point, time: F6
   // No flick, stroke or stiffening is a tug.
   claim animal.contacts == (old animal).contacts
 
+  // A flicking or stroking hand that has paused adds nothing while it wavers by two pixels each
+  // way, even from one side of that to the other. It's left as it was, so that holds for the next
+  // waver.
+  spec is_waver = (to.x - old @at.x).abs() <= 4.0 and (to.y - old @at.y).abs() <= 4.0
+  claim if old @tool is :flick | :stroke and time - old @time >= 0.2 and is_waver {
+    identical(animal, old animal) and identical(self, old self)
+  }
+
   match @tool {
     :flick if (to.x - @at.x).hypot(to.y - @at.y) < tremble => return
     :flick => @sweep(edit animal, area, to, time)

@@ -222,6 +222,57 @@ test "a stroking finger that wavers midway between two weights adds nothing" {
   }
 }
 
+// In halves of a pixel, from where a hand came to rest.
+type Waver = Int where -4 <= it <= 4
+type Wavers = List<(Waver, Waver)> where it.size <= 40
+type Arrival = Int where -30 <= it <= 30
+
+test "a hand that came to rest, anywhere and from any side, adds nothing while it wavers" (
+  is_stroke: Bool,
+  is_phone: Bool,
+  height: Percent,
+  arrival: (Arrival, Arrival),
+  wavers: Wavers,
+) {
+  stage = if is_phone { Stage { width: 320.0, height: 307.0 } } else { area }
+  rest = Point { x: stage.elbow(3).x, y: stage.height * (0.33 + 0.0037 * F64(height)) }
+  from = Point { x: rest.x - 5.0 * F64(arrival.0), y: rest.y - 5.0 * F64(arrival.1) }
+  var animal = Squid(), finger = Hand(if is_stroke { :stroke } else { :flick }, from, 0.0)
+  finger.press(edit animal, stage)
+  finger.move(edit animal, stage, rest, 0.1)
+  for step, (across, down) in wavers {
+    animal.leave_alone(20, 2400)
+    before = copy animal
+    to = Point { x: rest.x + F64(across) / 2.0, y: rest.y + F64(down) / 2.0 }
+    finger.move(edit animal, stage, to, 0.3 + F64(step) / 5.0)
+    expect animal == before
+  }
+}
+
+// In hundredths of a second.
+type Delay = Int where 1 <= it <= 300
+type Delays = List<Delay> where 1 <= it.size <= 8
+
+test "a stroke of a pixel at a time combs what a quick one does, however slowly it's made" (
+  height: Height,
+  is_downward: Bool,
+  delays: Delays,
+) {
+  (top, way) = (F64(min(height, 640)), if is_downward { 1.0 } else { -1.0 })
+  from = Point { x: 425.0, y: if is_downward { top } else { top + 60.0 } }
+  var animal = Squid(), finger = Hand(:stroke, from, 0.0), seconds = 0.0
+  finger.press(edit animal, area)
+  for pixels in 1..=60 {
+    seconds += F64(delays[pixels % delays.size]) / 100.0
+    finger.move(edit animal, area, Point { x: from.x, y: from.y + way * F64(pixels) }, seconds)
+  }
+
+  // Its last four pixels may have been a waver.
+  expect [56.0, 57.0, 58.0, 59.0, 60.0].any(length => {
+    animal == gesture(:stroke, [(from.x, from.y), (from.x, from.y + way * length)])
+  })
+}
+
 // Moves a pinching hand steadily to `x`, as time passes.
 fn draw_to(edit animal: Squid, edit finger: Hand, x: F64, ticks: Int) {
   from = copy finger.at
