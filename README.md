@@ -7,6 +7,7 @@ It's written in Stet, whose pages are experimental. It has only been tried in Ch
     stet run --watch    # serves it at http://127.0.0.1:8080, and needs Node 22.15 or later
     stet prove
     stet test --scripts
+    stet build && for script in slow/*.py; do SITE=site/tmp/site $script; done
     stet release        # writes the site to site/dist, which needs https or localhost for its sound
 
 ## Playing it
@@ -105,6 +106,10 @@ Below, a *voice* is the part of the synth that plays one note, and a *tick* is o
 - Proved: While nothing touches it, the squid loses at least a fixed share of its motion at each tick, clinging or not. So does each arm that clings to none. In the end exactly none is left.
 - Only tested: That ticks go on in a hidden tab, and how many seconds it all takes. That ripples die down under one pinch that keeps still, on clinging arms too. REVIEWS.md has a case where a small one doesn't.
 
+**A resting hand adds nothing.** It may waver by two pixels each way.
+- Proved: Once a flicking or stroking hand has paused for a fifth of a second, no move within four pixels, across and down, of where it last counted changes any arm.
+- Only tested: That this is where the hand came to rest, and that a real stroke combs the arm however slowly it's made.
+
 **Arms that touch can cling.** After a tug, a pair is *shy* for a while, and won't.
 - Proved: Two arms start to cling only where their lower parts touch or cross, or when they're joined, which brings them together. If they touch there at a tick, they always cling, unless they're shy.
 - Only tested: That only a tug makes them shy, how long that lasts, and that leading them together ends it. How much of a ripple they trade.
@@ -122,6 +127,7 @@ The drawing, the gestures, the layout and the alert for a browser that won't sta
 ## What the brief left open
 
 - **One sweep flicks each arm once.** To flick one the same way again, draw back by a quarter of a gap.
+- **A hand that creeps counts every five pixels or so,** since less may be a waver. That goes for any sweep, and for a stroke of under about seven pixels a second. If it stops between two counts, a waver may finish that step, once.
 - **Motion is energy,** in the springs as well as the weights, so an arm that's held bent has some. In a tie, the leftmost arm is taken.
 - **The outline is read down the arm and back up.** Read one way only, a traveling ripple bends the pitch.
 - **A straight arm is silent even if it leans,** so two clinging arms can come to rest together.

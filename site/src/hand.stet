@@ -21,8 +21,12 @@ const fastest_sweep = 16.0
 // A hand has to draw back by this share of a gap before it can flick an arm the same way again.
 const backswing = 0.25
 
-// A finger that's at rest wanders by less than this many pixels, and that isn't a sweep.
-const tremble = 3.0
+// A hand that's at rest wavers by up to two pixels each way, so it's never this far from where it
+// was, across or down.
+const tremble = 4.5
+
+// A stroking hand has come to rest once it has kept still for this many seconds.
+const shortest_rest = 0.15
 
 // A pinching hand leads its arm on purpose once it has moved by this share of a gap.
 const shortest_lead = 0.1
@@ -55,6 +59,8 @@ pub type Hand {
   pub readonly at: Point,
   // When it was there, in seconds.
   time: F64,
+  // How far down it went in getting there, which is negative if it went up.
+  descent: F64 = 0.0,
   // The weight that it's touching.
   pub readonly spot: Spot? = none,
   // A flick pushes an arm ahead of the hand, which mustn't flick it again as it catches up.
@@ -119,15 +125,24 @@ pub fn Hand.move(edit self, edit animal: Squid, area: Stage, to: Point, time: F6
     identical(animal, old animal) and identical(self, old self)
   }
 
+  is_tremble = (to.x - @at.x).abs() < tremble and (to.y - @at.y).abs() < tremble
   match @tool {
-    :flick if (to.x - @at.x).hypot(to.y - @at.y) < tremble => return
+    :flick if is_tremble => return
+    :stroke if is_tremble and not @carries_on(to, time) => return
     :flick => @sweep(edit animal, area, to, time)
     :stroke | :stiffen => @rub(edit animal, area, to)
     :pinch => if @spot is not none { @trail.push(Trace { x: @at.x }) }
   }
 
+  @descent = to.y - @at.y
   @at = to
   @time = time
+}
+
+// A stroke that's under way is followed by the pixel, until it stops or turns back. So the hand
+// rests just where the combing ended, and a waver has nothing left to finish.
+fn Hand.carries_on(self, to: Point, time: F64) -> Bool {
+  time - @time < shortest_rest and (to.y - @at.y) * @descent > 0.0
 }
 
 // Call this before each tick, since a pinch goes on while the hand keeps still.
