@@ -3,11 +3,24 @@ import contextlib, functools, http.server, json, os, shutil, subprocess, sys, te
 
 # This runs before the page, and copies whatever is sent to the loudspeakers into an analyser.
 TAP = """
+// The farthest from 0 that any sample of either channel has been.
+window.highest = 0
 const connect = AudioNode.prototype.connect
 AudioNode.prototype.connect = function (target, ...rest) {
   if (target instanceof AudioDestinationNode) {
     window.ear = new AnalyserNode(this.context, { fftSize: 32768, smoothingTimeConstant: 0 })
     connect.call(this, ear)
+
+    // An analyser mixes its channels, which would hide a peak that's in only one of them.
+    const splitter = connect.call(this, new ChannelSplitterNode(this.context, { numberOfOutputs: 2 }))
+    for (const channel of [0, 1]) {
+      const side = connect.call(splitter, new AnalyserNode(this.context, { fftSize: 32768 }), channel)
+      const samples = new Float32Array(side.fftSize)
+      setInterval(() => {
+        side.getFloatTimeDomainData(samples)
+        highest = samples.reduce((most, level) => Math.max(most, Math.abs(level)), highest)
+      }, 200)
+    }
   }
   return connect.call(this, target, ...rest)
 }
