@@ -94,8 +94,14 @@ class Browser:
         self.call("Input.dispatchKeyEvent", type=direction, key=letter, code=f"Key{letter.upper()}",
                   windowsVirtualKeyCode=ord(letter.upper()))
 
+    def expect_no_clipping(self):
+        """Whatever a script does to the page, this has to hold."""
+        if self.ask("window.highest > 1"):
+            sys.exit(f"FAILED: a sample reached {self.ask('highest'):.3f}")
+
     def load(self, setup=""):
         """Loads the page afresh, and runs `setup` before it."""
+        self.expect_no_clipping()
         self.call("Page.enable")
         script = self.call("Page.addScriptToEvaluateOnNewDocument", source=f"{TAP};{setup}")
         self.ask("window.isStale = true")
@@ -124,6 +130,7 @@ def open_browser():
         browser = Browser(program, profile, f"http://127.0.0.1:{server.server_port}/")
         try:
             yield browser
+            browser.expect_no_clipping()
         finally:
             browser.process.terminate()
             browser.process.wait()
