@@ -102,6 +102,10 @@ Below, a *voice* is the part of the synth that plays one note, and a *tick* is o
 - Proved: An arm with no motion is straight, and its wave is flat just when it's straight. A voice takes a fixed time to blend into a flat wave, and one that starts on a flat wave needs none. From then on it adds no sound, however it's retuned or moved.
 - Only tested: That the blend takes 40 ms, and that a note that's let go fades out. An echo rings on for up to four seconds.
 
+**No sample of either channel passes full scale.** A limiter turns loud sound down, and then a curve rounds off any peak that's still over nine tenths of full scale.
+- Proved: Every level of that curve is within full scale, and silence stays silent. The rounding that it's drawn from leaves a sample of up to nine tenths as it is.
+- Only tested: That all of the sound goes through the curve last, and that an ordinary chord comes out of it unchanged.
+
 **An untouched ripple always dies down.**
 - Proved: While nothing touches it, the squid loses at least a fixed share of its motion at each tick, clinging or not. So does each arm that clings to none. In the end exactly none is left.
 - Only tested: That ticks go on in a hidden tab, and how many seconds it all takes. That ripples die down under one pinch that keeps still, on clinging arms too. REVIEWS.md has a case where a small one doesn't.
@@ -154,7 +158,7 @@ It's all in site/src.
 
 | Part | Files |
 |-|-|
-| The rules, which have no vars or views | `holds`, `piano`, `springs`, `arm`, `touches`, `squid`, `wave`, `tuning`, `listing`, `tones`, `glide`, `synth` |
+| The rules, which have no vars or views | `holds`, `piano`, `springs`, `arm`, `touches`, `squid`, `wave`, `tuning`, `listing`, `tones`, `glide`, `synth`, `ceiling` |
 | Notes and gestures, which have none either | `notes`, `keys`, `chords`, `stage`, `hand`, `fish` |
 | The state | `sea`, `player`, `speaker` |
 | The views | `app`, `scene` with `paint_*`, `cards`, `hint`, `keyboard`, `toolbox`, `water`, `tuner`, `held_list` |

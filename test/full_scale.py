@@ -21,6 +21,32 @@ AudioWorkletNode.prototype.connect = function (target) {
 }
 """
 
+# This hears what reaches the loudspeakers, less what left the limiter.
+DIFFERENCE = """
+const connectAny = AudioNode.prototype.connect
+AudioNode.prototype.connect = function (target, ...rest) {
+  const gain = target instanceof AudioDestinationNode ? 1 : this instanceof DynamicsCompressorNode ? -1 : 0
+  if (gain) {
+    window.added ??= new AnalyserNode(this.context, { fftSize: 32768 })
+    connectAny.call(this, new GainNode(this.context, { gain })).connect(added)
+  }
+  return connectAny.call(this, target, ...rest)
+}
+window.mostAdded = () => {
+  const samples = new Float32Array(added.fftSize)
+  added.getFloatTimeDomainData(samples)
+  return Math.max(...samples.map(Math.abs))
+}
+"""
+
+
+def play_as_it_starts(browser):
+    browser.load(DIFFERENCE)
+    for letter in "sfhk":
+        browser.key("keyDown", letter)
+    browser.wait_until("peak() > 0.2 && mostAdded() < 1e-5",
+                       "with the sliders where they start, a chord leaves as the limiter made it")
+
 
 def overdrive(browser):
     """No synth could make it clip, at any setting, since these are far louder and more sudden."""
@@ -39,5 +65,6 @@ def overdrive(browser):
 
 
 with open_browser() as browser:
+    play_as_it_starts(browser)
     overdrive(browser)
     sweep_at_full_volume(browser, WHITE_KEYS, echo=100)

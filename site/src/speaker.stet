@@ -2,6 +2,7 @@
 import browser
 import random
 import sound
+import ./ceiling
 import ./player
 import ./sea
 import ./synth { Synth }
@@ -94,13 +95,19 @@ fn connect(source: AudioNode, context: AudioContext) -> Faders {
   volume = GainNode(context, gain: 0)
   limiter = DynamicsCompressorNode(context, threshold: -6, knee: 4, ratio: 20, attack: 0.002)
 
+  // The limiter lets some peaks through, so a curve comes last. It takes samples from -1 to 1.
+  onto_curve = GainNode(context, gain: 1.0 / ceiling.reach)
+  rounder = WaveShaperNode(context, curve: Float32Array(ceiling.curve().map(level => F32(level))))
+
   source.connect(bright)
   bright.connect(volume)
   bright.connect(echo)
   echo.connect(echo_level)
   echo_level.connect(volume)
   volume.connect(limiter)
-  limiter.connect(context.destination)
+  limiter.connect(onto_curve)
+  onto_curve.connect(rounder)
+  rounder.connect(context.destination)
   Faders { echo: echo_level, volume }
 }
 
