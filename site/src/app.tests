@@ -1,16 +1,7 @@
-import test_tabs { BrowserTab, css, open_blank_tab, wait }
-import ./helpers { canvas, held_notes, open_page, open_still_page, rippling_arms }
+import test_tabs { BrowserTab, css, wait }
+import ./helpers { canvas, held_notes, open_page, open_phone, open_still_page, rippling_arms }
 
 with test_tabs
-
-fn open_phone(width: Int, height: Int) -> BrowserTab {
-  tab = open_blank_tab()
-  tab.add_touch_screen()
-  tab.resize(width, height)
-  tab.visit("/")
-  tab.set_frame_rate(2)
-  tab
-}
 
 // Turns eight notes on or off. Some have the longest names and ratios.
 fn toggle_eight_notes(tab: BrowserTab) {

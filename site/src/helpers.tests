@@ -1,4 +1,4 @@
-import test_tabs { BrowserTab, css, open_tab, wait }
+import test_tabs { BrowserTab, css, open_blank_tab, open_tab, wait }
 
 pub const canvas = css("canvas")
 
@@ -7,6 +7,15 @@ pub fn open_page() -> BrowserTab {
   tab = open_tab("/")
   tab.set_frame_rate(2)
   wait(100ms)
+  tab
+}
+
+pub fn open_phone(width: Int, height: Int) -> BrowserTab {
+  tab = open_blank_tab()
+  tab.add_touch_screen()
+  tab.resize(width, height)
+  tab.visit("/")
+  tab.set_frame_rate(2)
   tab
 }
 
