@@ -1,5 +1,6 @@
-import test_tabs { BrowserTab, css, wait }
-import ./helpers { canvas, held_notes, open_phone }
+import random
+import test_tabs { BrowserTab, css, open_tab, wait }
+import ./helpers { canvas, held_notes, open_phone, rows, tuning_shown }
 
 with test_tabs
 
@@ -58,4 +59,63 @@ test "one finger changes the notes while another keeps its pinch" {
   tab.finger_move(canvas, 225.0, 320.0)
   wait(1s)
   expect tab.is_visible("Tug apart arms 4 and 5")
+}
+
+// Within each of these, no control renames another, so a mouse can find the same ones by name.
+const controls_for_notes: List<Text> = [
+  "C3", "D3", "F♯3", "A3", "Fifths", "Dusk", "Let go", "Drone down", "Drone up", "Start a drone",
+  "Stroke", "Pinch", "Pure", "G",
+]
+
+const controls_for_the_rest: List<Text> = [
+  "Octave down", "Octave up", "Harmonic", "Equal", "F", "Lower concert A", "Raise concert A",
+  "Nudge F3 up", "Nudge F3 down", "Nudge F3 back to 0", "Nudge A3 up", "Let D3 go", "Let A3 go",
+  "Let lanternfish brush the arms",
+]
+
+fn can_press(tab: BrowserTab, control: Str) -> Bool {
+  tab.count(control) == 1 and tab.is_enabled(control)
+}
+
+fn choices_shown(tab: BrowserTab) -> List<Text> {
+  tool = tab.name_of(css(".tools [aria-pressed=true]"))
+  has_fish = tab.is_checked("Let lanternfish brush the arms")
+  rows(tab) + tab.texts(css(".octave")) + [tool, tuning_shown(tab), "{has_fish}"]
+}
+
+test "fingers that overlap do what a mouse's clicks do, in the order in which they lift" {
+  set_time_limit(180s)
+  (controls, seed) = (each(controls_for_notes, controls_for_the_rest), each(1, 2))
+  var draw = random.new(seed), pressed = List<List<Text>>(), shown = List<List<Text>>()
+
+  // This window shows every control at once.
+  tab = open_phone(1000, 1600)
+  tab.tap("Dusk")
+  for _ in 0..8 {
+    var aims = List.filled_by(3, _ => controls[draw.below(controls.size)]), fingers = [0, 1, 2]
+    aims.retain(control => can_press(tab, control))
+    rests_on = [canvas, css("h1"), css("h2", text: "Tuning")][draw.below(3)]
+    tab.finger_down(rests_on, 10.0, 10.0, finger: 9)
+    for finger, control in aims { touch(tab, control, finger + 1) }
+    draw.shuffle(edit fingers)
+    lifted = fingers.filter(finger => finger < aims.size)
+    for finger in lifted { tab.finger_up(finger: finger + 1) }
+    tab.finger_up(finger: 9)
+    wait(1s)
+    pressed.push(lifted.map(finger => aims[finger]))
+    shown.push(choices_shown(tab))
+  }
+
+  tab.close()
+  twin = open_tab("/", browser: "twin")
+  twin.set_frame_rate(2)
+  twin.click("Dusk")
+  for round, clicks in pressed {
+    for control in clicks {
+      if can_press(twin, control) { twin.click(control) }
+      wait(600ms)
+    }
+
+    expect shown[round] == choices_shown(twin)
+  }
 }
