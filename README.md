@@ -16,6 +16,7 @@ Press **Start a drone**, and sweep across the glowing arms.
 
 - **Notes.** A click on the piano keeps a note on until the next click. The letters from A to ; hold notes while they're down, or turn them on and off with Shift. A letter alone leaves a note on if it's kept on already. Z and X change the piano's octave. Escape lets go of every note, unless it's closing a tooltip. Leaving the window, or calling for the browser's menu with a mouse, lets go of the notes that letters are holding. A finger's or a pen's long press lets go of nothing.
 - **Touches.** Keys 1 to 4 choose **Flick**, **Stroke**, **Pinch** or **Stiffen**. Several fingers work at once.
+- **Taps.** Each finger's tap on a key, a button or a choice counts once, as it lifts, whatever other fingers are down. A finger that scrolls presses nothing.
 - **Clinging.** Two neighbors cling if their lower halves touch, and then trade ripples. To part them, pinch the knot and yank it either way. A gentle pull, or a still pinch beside it, draws both arms along.
 - **Cards.** The card below each arm shows its note and one cycle of its wave. Pressing it uses the chosen tool on that arm, and the link between two cards joins or parts their arms, so each tool can be used without a pointer.
 - **Lanternfish,** if you let them in, brush the arms and keep a drone going by themselves.
@@ -110,6 +111,10 @@ Below, a *voice* is the part of the synth that plays one note, and a *tick* is o
 - Proved: While nothing touches it, the squid loses at least a fixed share of its motion at each tick, clinging or not. So does each arm that clings to none. In the end exactly none is left.
 - Only tested: That ticks go on in a hidden tab, and how many seconds it all takes. That ripples die down under one pinch that keeps still, on clinging arms too. REVIEWS.md has a case where a small one doesn't.
 
+**A finger's tap does what it was aimed at, once, whatever other fingers are down.** A lone finger's tap is the browser's to judge, and the rest are the page's.
+- Proved: A move leaves a finger a tap just if it's still within 15 pixels of where it landed, on both the screen and the page. One that has stopped being a tap never becomes one again.
+- Only tested: That a tap then presses its control, just once, and leaves the other touches going.
+
 **A resting hand adds nothing.** It may waver by two pixels each way.
 - Proved: Once a flicking or stroking hand has paused for a fifth of a second, no move within four pixels, across and down, of where it last counted changes any arm.
 - Only tested: That this is where the hand came to rest, and that a real stroke combs the arm however slowly it's made.
@@ -159,8 +164,8 @@ It's all in site/src.
 | Part | Files |
 |-|-|
 | The rules, which have no vars or views | `holds`, `piano`, `springs`, `arm`, `touches`, `squid`, `wave`, `tuning`, `listing`, `tones`, `glide`, `synth`, `ceiling` |
-| Notes and gestures, which have none either | `notes`, `keys`, `chords`, `stage`, `hand`, `fish` |
-| The state | `sea`, `player`, `speaker` |
+| Notes and gestures, which have none either | `notes`, `keys`, `chords`, `stage`, `hand`, `finger`, `fish` |
+| The state | `sea`, `player`, `speaker`, `fingers` |
 | The views | `app`, `scene` with `paint_*`, `cards`, `hint`, `keyboard`, `toolbox`, `water`, `tuner`, `held_list` |
 
 The page uses Stet's look, icons, tooltips and data table. It leaves widgets/shortcuts, since a piano needs to hear keys come up and goes by their places and not their letters. It leaves extra/gestures, which merges fingers into one pan or zoom, where here each finger touches an arm of its own. It leaves the select in widgets/menus for plain radio buttons, since a select takes the piano's letters to find its options.

@@ -1,5 +1,5 @@
 """Imitates a phone's screen, and fingertips 24 pixels wide, for the scripts in this folder."""
-import json, time
+import json, sys, time
 
 # This works out where a weight hangs at rest, as stage.stet does. It may be between two weights.
 FINDERS = """
@@ -18,6 +18,12 @@ window.weightAt = (arm, weight, gapsAside) => {
           box.y + elbow + (weight + 1) * (height - 92 - elbow) / 48]
 }
 """
+
+
+def expect(found, wanted, what):
+    if found != wanted:
+        sys.exit(f"FAILED: {what}: found {found}, and not {wanted}")
+    print(f"ok: {what}")
 
 
 class Screen:
@@ -57,6 +63,20 @@ class Screen:
 
     def lift(self, finger=1):
         self.touch("touchEnd", {finger: self.fingers.pop(finger)})
+
+    def tap(self, x, y, finger=1):
+        self.put(x, y, finger)
+        self.lift(finger)
+        self.settle()
+
+    def slide(self, across, down, finger=1, steps=8):
+        x, y = self.fingers[finger]
+        for step in range(1, steps + 1):
+            self.put(x + across * step / steps, y + down * step / steps, finger)
+
+    def stop(self):
+        """Keeps the fingers still for long enough that lifting them doesn't fling the page."""
+        time.sleep(0.3)
 
 
 class Mouse(Screen):

@@ -1,5 +1,6 @@
 import widgets/tooltips
 import ./cards { Cards }
+import ./fingers
 import ./hand { Hand }
 import ./held_list { HeldList }
 import ./hint { Hint }
@@ -23,6 +24,7 @@ view Page() {
     on.keydown={press(event)}
     on.keyup={player.key_up(event.code)}
     on.contextmenu={let_go_for_menu(event)}
+    on.mount={fingers.follow()}
   >
     <header>
       <h1>"The Squid’s Long Arms"</h1>

@@ -45,7 +45,9 @@ polyline {
 
 .owner { font-size: 12px; line-height: 16px; white-space: nowrap }
 .held .owner { font-weight: 700 }
-small { font-size: 10px; font-weight: 400; color: var(--dim) }
+
+/* This goes when its note does, and the page would never hear a finger lift from it. */
+small { font-size: 10px; font-weight: 400; color: var(--dim); pointer-events: none }
 
 .cling {
   position: absolute;

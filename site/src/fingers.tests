@@ -61,6 +61,23 @@ test "one finger changes the notes while another keeps its pinch" {
   expect tab.is_visible("Tug apart arms 4 and 5")
 }
 
+test "beside another finger, one that slides off a key or is interrupted presses nothing" {
+  set_time_limit(120s)
+  tab = open_phone(390, 844)
+  tab.finger_down(canvas, 10.0, 10.0, finger: 9)
+  swipe(tab, "C3", 0.5, 0.0, -40.0)
+  tab.finger_move("C3", 15.0, 70.0)
+  tab.finger_up()
+
+  // A finger that only slips does.
+  swipe(tab, "E3", 0.5, 5.0, 8.0)
+  tab.finger_up()
+  touch(tab, "G3", 1)
+  tab.cancel_touch()
+  wait(1s)
+  expect held_notes(tab) == ["E3"]
+}
+
 // Within each of these, no control renames another, so a mouse can find the same ones by name.
 const controls_for_notes: List<Text> = [
   "C3", "D3", "F♯3", "A3", "Fifths", "Dusk", "Let go", "Drone down", "Drone up", "Start a drone",

@@ -6,6 +6,8 @@ import ./touches { in_units }
 
 pub data Point { x: F64, y: F64 }
 
+pub fn Point.distance_to(self, other: Point) -> F64 { (other.x - @x).hypot(other.y - @y) }
+
 // One weight of one arm.
 pub data Spot { arm: ArmIndex, weight: Weight }
 
