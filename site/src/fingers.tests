@@ -1,6 +1,6 @@
 import random
 import test_tabs { BrowserTab, css, open_tab, wait }
-import ./helpers { canvas, held_notes, open_phone, rows, tuning_shown }
+import ./helpers { canvas, held_notes, open_phone, rows, sliders, tuning_shown }
 
 with test_tabs
 
@@ -135,4 +135,55 @@ test "fingers that overlap do what a mouse's clicks do, in the order in which th
 
     expect shown[round] == choices_shown(twin)
   }
+}
+
+// Scrolls a slider to the middle of the window, so that a swipe has room to go either way.
+fn bring_to_middle(tab: BrowserTab, slider: Str) {
+  tab.focus(slider)
+  tab.scroll_by(slider, 0.0, tab.bounding_box(slider).y - 420.0)
+  wait(1s)
+}
+
+fn open_dusk_on_phone() -> BrowserTab {
+  tab = open_phone(390, 844)
+  tab.tap("Dusk")
+  wait(1s)
+  tab
+}
+
+test "a swipe that starts on a slider scrolls the page, and leaves the slider as it was" {
+  set_time_limit(180s)
+  tab = open_dusk_on_phone()
+  for slider in ["Nudge F3", "Concert A", "Volume", "Echo", "Ripples last"] {
+    for (from, drift) in [(0.97, 0.0), (0.03, 0.0), (0.97, -20.0), (0.03, 20.0)] {
+      bring_to_middle(tab, slider)
+      (top, amount) = (top_of_page(tab), tab.value(slider))
+      swipe(tab, slider, from, drift, 200.0)
+      tab.finger_up()
+      expect top_of_page(tab) > top + 100.0 and tab.value(slider) == amount
+    }
+  }
+
+  expect rows(tab)[1] == "F3 0¢ 174.61"
+  tab.reload()
+  expect sliders(tab) == ["2400", "40", "70"] and tuning_shown(tab) == "Equal, D, 440 Hz"
+}
+
+test "a finger's tap or sideways drag sets a slider, and so do a mouse and the arrow keys" {
+  set_time_limit(120s)
+  tab = open_dusk_on_phone()
+  swipe(tab, "Nudge F3", 0.5, tab.bounding_box("Nudge F3").width / 2.0, 0.0)
+  expect rows(tab)[1] == "F3 +50¢ 179.73"
+  tab.finger_up()
+  tab.tap("Nudge F3 back to 0")
+  expect tab.value("Nudge F3") == "0"
+
+  swipe(tab, "Concert A", 0.99, 0.0, 0.0)
+  tab.finger_up()
+  expect tuning_shown(tab) == "Equal, D, 466 Hz"
+  tab.press_in("Concert A", "left")
+  expect tuning_shown(tab) == "Equal, D, 465 Hz"
+  tab.point_at("Concert A", 1.0, 12.0)
+  tab.pointer_down()
+  expect tuning_shown(tab) == "Equal, D, 415 Hz"
 }
