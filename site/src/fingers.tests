@@ -187,3 +187,32 @@ test "a finger's tap or sideways drag sets a slider, and so do a mouse and the a
   tab.pointer_down()
   expect tuning_shown(tab) == "Equal, D, 415 Hz"
 }
+
+fn shown_and_saved(tab: BrowserTab) -> List<Text> {
+  saved = ["water", "tuning"].map(key => tab.stored(:local, key) else "")
+  choices_shown(tab) + sliders(tab) + [tab.value("Concert A"), tab.value("Nudge F3")] + saved
+}
+
+test "a finger that scrolls changes nothing at any moment, whichever control it starts on" {
+  set_time_limit(180s)
+  (kind, seed) = each(("[type=range]", 1), ("button, [type=radio], [type=checkbox]", 2))
+  var draw = random.new(seed)
+  tab = open_dusk_on_phone()
+  before = shown_and_saved(tab)
+  for _ in 0..12 {
+    tab.hover("Pure")
+    boxes = tab.bounding_boxes(css(".controls :is({kind})"))
+    (box, top) = (boxes[draw.below(boxes.size)], top_of_page(tab))
+    (x, y) = (box.x + box.width * draw.float(), box.y - top + box.height * draw.float())
+    tab.scroll_by("Pure", 0.0, box.y - 420.0)
+    wait(1s)
+
+    length = (30.0 + 170.0 * draw.float()) * if draw.below(2) == 0 { 1.0 } else { -1.0 }
+    tab.finger_down(css("main"), x, y)
+    expect shown_and_saved(tab) == before
+    tab.finger_move(css("main"), x + length * (draw.float() - 0.5) * 1.6, y + length)
+    expect shown_and_saved(tab) == before
+    tab.finger_up()
+    expect shown_and_saved(tab) == before
+  }
+}
