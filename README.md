@@ -20,6 +20,7 @@ Press **Start a drone**, and sweep across the glowing arms.
 - **Clinging.** Two neighbors cling if their lower halves touch, and then trade ripples. To part them, pinch the knot and yank it either way. A gentle pull, or a still pinch beside it, draws both arms along.
 - **Cards.** The card below each arm shows its note and one cycle of its wave. Pressing it uses the chosen tool on that arm, and the link between two cards joins or parts their arms, so each tool can be used without a pointer.
 - **Lanternfish,** if you let them in, brush the arms and keep a drone going by themselves.
+- **A finger sets a slider** by a tap or a sideways drag. A swipe that scrolls leaves it as it was, and so does a touch that stops the page gliding.
 - **The sliders and the tuning** are remembered for your next visit. Notes and their nudges aren't.
 
 ## Tuning it
@@ -114,6 +115,10 @@ Below, a *voice* is the part of the synth that plays one note, and a *tick* is o
 **A finger's tap does what it was aimed at, once, whatever other fingers are down.** A lone finger's tap is the browser's to judge, and the rest are the page's.
 - Proved: A move leaves a finger a tap just if it's still within 15 pixels of where it landed, on both the screen and the page. One that has stopped being a tap never becomes one again.
 - Only tested: That a tap then presses its control, just once, and leaves the other touches going.
+
+**Scrolling never changes a note, a nudge or a setting.**
+- Proved: A move that leaves a finger as far up or down as across from where it landed never starts a drag. A finger that has scrolled never becomes a drag or a tap.
+- Only tested: That only a tap or a drag gets through to a slider, and that the page hears when the browser begins to scroll.
 
 **A resting hand adds nothing.** It may waver by two pixels each way.
 - Proved: Once a flicking or stroking hand has paused for a fifth of a second, no move within four pixels, across and down, of where it last counted changes any arm.

@@ -1,10 +1,11 @@
 #!/usr/bin/env python3
 """Taps the built page on a phone, in the ways that the page tests' fingers can't."""
-import sys
+import sys, time
 
 sys.dont_write_bytecode = True
 from chromium import open_browser
 from phone import Screen, expect
+from pitches import SETUP, expect_pitch
 
 NOTES = "[...document.querySelectorAll('.piano [aria-pressed=true]')].map(key => key.ariaLabel)"
 
@@ -53,6 +54,66 @@ def rest_for_long(phone):
     expect_notes(phone, ["G3"], "a long press doesn't become a tap when another finger joins it")
 
 
+def bring_to_middle(phone, name):
+    phone.browser.ask(f"control('{name}').scrollIntoView({{ block: 'center' }})")
+    phone.settle()
+
+
+def expect_concert_a(phone, hertz, what):
+    phone.settle()
+    shown = phone.ask("[control('Concert A').value, document.querySelector('.concert-a').innerText]")
+    expect(shown, [f"{hertz}", f"{hertz} Hz"], what)
+
+
+def scroll_from_nudge(phone):
+    phone.tap(*key(phone, "F3"))
+    bring_to_middle(phone, "Nudge F3")
+    phone.put(*phone.point_on("Nudge F3", across=0.97))
+    expect_pitch(phone.browser, 174.614, "F3 keeps its pitch under a finger that has just landed")
+    phone.slide(0, 200)
+    phone.stop()
+    phone.lift()
+    expect_pitch(phone.browser, 174.614, "and after that has scrolled")
+
+
+def stop_a_glide(phone):
+    """On a busy machine the finger may miss the slider or the glide, and then this tries again."""
+    phone.browser.ask("""press('Dusk'), addEventListener('touchstart', event =>
+        window.hasStopped = event.target.type == 'range' && !event.cancelable, { passive: false })""")
+    for attempt in range(40):
+        bring_to_middle(phone, "Nudge A3")
+        before = phone.ask("[...document.querySelectorAll('[type=range]')].map(it => it.value)")
+        start = time.time()
+        for step, event in enumerate(["touchStart", "touchMove", "touchMove", "touchMove", "touchEnd"]):
+            points = [{"x": 5, "y": 300 + 20 * step}] if event != "touchEnd" else []
+            phone.browser.call("Input.dispatchTouchEvent", type=event, touchPoints=points,
+                               timestamp=start + 0.02 * min(step, 3.2))
+        phone.tap(40, 560 + 17 * (attempt % 4))
+        if phone.ask("hasStopped"):
+            after = phone.ask("[...document.querySelectorAll('[type=range]')].map(it => it.value)")
+            return expect(after, before, "a finger that stops a gliding page doesn't set a slider")
+        time.sleep(0.5)
+    sys.exit("FAILED: no finger landed on a slider while the page was gliding")
+
+
+def set_slider_in_company(phone):
+    bring_to_middle(phone, "Concert A")
+    phone.put(5, 400, finger=2)
+    phone.tap(*phone.point_on("Concert A", across=0.99))
+    expect_concert_a(phone, 466, "a tap sets a slider beside another finger")
+    phone.lift(2)
+
+    # Chromium makes up its mind at the same moment as the page, so this has to speak for it.
+    phone.put(*phone.point_on("Concert A", across=0.5))
+    phone.slide(-100, 0)
+    expect_concert_a(phone, 415, "a drag sets it before the finger lifts")
+    phone.ask("control('Concert A').dispatchEvent(new PointerEvent('pointercancel', { bubbles: true }))")
+    phone.slide(0, 100)
+    phone.lift()
+    expect_concert_a(phone, 466, "a drag that the browser turns into a scroll is taken back")
+
+
 with open_browser() as browser:
-    for play in [start_with_chord, tap_after_scrolling, rest_for_long]:
-        play(Screen(browser, 390, 844, "history.scrollRestoration = 'manual'"))
+    for play in [start_with_chord, tap_after_scrolling, rest_for_long, scroll_from_nudge,
+                 stop_a_glide, set_slider_in_company]:
+        play(Screen(browser, 390, 844, SETUP + "history.scrollRestoration = 'manual'"))

@@ -208,9 +208,10 @@ test "a finger that scrolls changes nothing at any moment, whichever control it 
     wait(1s)
 
     length = (30.0 + 170.0 * draw.float()) * if draw.below(2) == 0 { 1.0 } else { -1.0 }
+    end = (x + length * (draw.float() - 0.5) * 1.6).clamp(1.0, 389.0)
     tab.finger_down(css("main"), x, y)
     expect shown_and_saved(tab) == before
-    tab.finger_move(css("main"), x + length * (draw.float() - 0.5) * 1.6, y + length)
+    tab.finger_move(css("main"), end, y + length)
     expect shown_and_saved(tab) == before
     tab.finger_up()
     expect shown_and_saved(tab) == before
