@@ -1,10 +1,40 @@
 #!/usr/bin/env python3
 """Taps the tips of the arms with a wide fingertip, just above the links and the cards."""
-import sys
+import random, sys
 
 sys.dont_write_bytecode = True
 from chromium import open_browser
-from tails import tap_tails
+from phone import expect
+from tails import expect_to_reach_arm, let_rest, open_still_page, tap_tails
+
+
+def tap_what_is_painted(browser, draw, width, height):
+    """Wherever an arm is seen, a tap reaches it, whichever of them cling."""
+    screen = open_still_page(browser, width, height, joined=draw.sample(range(1, 8), 3))
+    for x, y in draw.sample(screen.ask("paintedEnds()"), 10):
+        expect_to_reach_arm(screen, draw.choice(["Flick", "Stroke"]), x, y)
+
+
+def tap_round_buttons(browser):
+    """A fingertip that's on a link or a card, or just misses one and is on no arm, presses it."""
+    screen = open_still_page(browser, 390, 844, joined=[])
+    link, card = screen.point_on("Join arms 4 and 5"), screen.point_on("Flick arm 2", down=0)
+    for (x, y), name, misses in [
+        (link, "arms 4 and 5", [(0, -18), (6, -15), (-6, -15), (0, -10), (10, 0), (-10, 0), (0, 10)]),
+        (card, "Flick arm 2", [(0, -7), (0, 2)]),
+    ]:
+        for across, down in misses:
+            screen.tap(x + across, y + down)
+            pressed = screen.ask("clicked.splice(0)")
+            expect([it and it.endswith(name) for it in pressed], [True], f"({across}, {down}) presses {name}")
+            if screen.ask("knots()"):
+                browser.ask("press('Tug apart arms 4 and 5')")
+            let_rest(screen)
+
 
 with open_browser() as browser:
+    tap_round_buttons(browser)
+    draw = random.Random(1)
+    for width, height in [(320, 568), (390, 844), (844, 390), (820, 1180)]:
+        tap_what_is_painted(browser, draw, width, height)
     tap_tails(browser, 390, 844, weights=[44, 47])
