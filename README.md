@@ -19,6 +19,7 @@ Press **Start a drone**, and sweep across the glowing arms.
 - **Taps.** Each finger's tap on a key, a button or a choice counts once, as it lifts, whatever other fingers are down. A finger that scrolls presses nothing.
 - **Clinging.** Two neighbors cling if their lower halves touch, and then trade ripples. To part them, pinch the knot and yank it either way. A gentle pull, or a still pinch beside it, draws both arms along.
 - **Cards.** The card below each arm shows its note and one cycle of its wave. Pressing it uses the chosen tool on that arm, and the link between two cards joins or parts their arms, so each tool can be used without a pointer.
+- **An arm comes before a card or a link.** A touch that's centered within four pixels of an arm, down to its tip, uses the chosen tool there, even if the fingertip overlaps a button.
 - **Lanternfish,** if you let them in, brush the arms and keep a drone going by themselves.
 - **A finger sets a slider** by a tap or a sideways drag. A swipe that scrolls leaves it as it was, and so does a touch that stops the page gliding.
 - **The sliders and the tuning** are remembered for your next visit. Notes and their nudges aren't.
@@ -114,7 +115,7 @@ Below, a *voice* is the part of the synth that plays one note, and a *tick* is o
 
 **A finger's tap does what it was aimed at, once, whatever other fingers are down.** A lone finger's tap is the browser's to judge, and the rest are the page's.
 - Proved: A move leaves a finger a tap just if it's still within 15 pixels of where it landed, on both the screen and the page. One that has stopped being a tap never becomes one again.
-- Only tested: That a tap then presses its control, just once, and leaves the other touches going.
+- Only tested: That a tap then presses its control, just once, and leaves the other touches going. That a touch on an arm's end presses no link or card.
 
 **Scrolling never changes a note, a nudge or a setting.**
 - Proved: A move that leaves a finger as far up or down as across from where it landed never starts a drag. A finger that has scrolled never becomes a drag or a tap.

@@ -4,7 +4,7 @@ import random, sys
 
 sys.dont_write_bytecode = True
 from chromium import open_browser
-from phone import expect
+from phone import Mouse, expect
 from tails import expect_to_reach_arm, let_rest, open_still_page, tap_tails
 
 
@@ -26,10 +26,40 @@ def tap_round_buttons(browser):
         for across, down in misses:
             screen.tap(x + across, y + down)
             pressed = screen.ask("clicked.splice(0)")
-            expect([it and it.endswith(name) for it in pressed], [True], f"({across}, {down}) presses {name}")
+            expect([it.endswith(name) for it in pressed], [True], f"({across}, {down}) presses {name}")
             if screen.ask("knots()"):
                 browser.ask("press('Tug apart arms 4 and 5')")
             let_rest(screen)
+
+
+def go_on_from_tip(browser):
+    """Such a touch goes on as any other does, without scrolling, and beside another finger too."""
+    screen = open_still_page(browser, 320, 568, joined=[4])
+    browser.ask("press('Stroke')")
+    screen.put(*screen.weight_at(4, 47, 48 / 74))
+    screen.slide(0, -80)
+    screen.lift()
+    screen.settle()
+    expect(screen.ask("[scrollY, isRippling()]"), [0, True], "a stroke up from a tip doesn't scroll")
+
+    let_rest(screen)
+    screen.put(5, 150, finger=2)
+    expect_to_reach_arm(screen, "Flick", *screen.weight_at(4, 47, 48 / 74))
+    screen.lift(2)
+
+    browser.ask("press('Pinch')")
+    screen.put(*screen.weight_at(4, 47, 48 / 74))
+    screen.settle()
+    screen.slide(60, 0, steps=2)
+    browser.wait_until("knots().length == 0", "a yank from a tip parts the knot")
+    screen.lift()
+    screen.settle()
+    expect(screen.ask("[knots(), clicked]"), [[], []], "it presses no link")
+
+
+def click_tip(browser):
+    screen = open_still_page(browser, 390, 844, joined=[4], pointer=Mouse)
+    expect_to_reach_arm(screen, "Flick", *screen.weight_at(4, 47, 48 / 74))
 
 
 with open_browser() as browser:
@@ -38,3 +68,5 @@ with open_browser() as browser:
     for width, height in [(320, 568), (390, 844), (844, 390), (820, 1180)]:
         tap_what_is_painted(browser, draw, width, height)
     tap_tails(browser, 390, 844, weights=[44, 47])
+    go_on_from_tip(browser)
+    click_tip(browser)

@@ -6,7 +6,10 @@ from pitches import SETUP
 
 WATCHERS = """
 window.clicked = []
-addEventListener("click", event => event.isTrusted && clicked.push(event.target.closest("button")?.ariaLabel))
+addEventListener("click", event => {
+  const button = event.target.closest("button")
+  if (button && event.isTrusted) clicked.push(button.ariaLabel)
+}, { capture: true })
 window.isRippling = () => [...document.querySelectorAll("polyline")]
   .some(line => [...line.points].some(point => point.y != 0))
 window.knots = () => [...document.querySelectorAll(".clinging")].map(link => link.ariaLabel)
@@ -33,8 +36,8 @@ def let_rest(screen):
     screen.settle()
 
 
-def open_still_page(browser, width, height, joined):
-    screen = Screen(browser, width, height, SETUP + WATCHERS)
+def open_still_page(browser, width, height, joined, pointer=Screen):
+    screen = pointer(browser, width, height, SETUP + WATCHERS)
     browser.ask("slide('Ripples last', 400)")
     let_rest(screen)
     for arm in joined:
@@ -51,8 +54,7 @@ def expect_to_reach_arm(screen, tool, x, y):
         sys.exit("FAILED: the arms aren't still")
     screen.tap(x, y)
     is_reached = screen.ask(f"paintedEnds().length > {painted} + 10" if tool == "Stiffen" else "isRippling()")
-    pressed = [name for name in screen.ask("clicked.splice(0)") if name]
-    expect([is_reached, pressed, screen.ask("knots()")], [True, [], knots],
+    expect([is_reached, screen.ask("clicked.splice(0)"), screen.ask("knots()")], [True, [], knots],
            f"{tool} at ({x:.0f}, {y:.0f}) reaches the arm, and nothing else")
     let_rest(screen)
 

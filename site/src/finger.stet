@@ -30,7 +30,8 @@ pub fn Finger.move(edit self, to: Place) {
   }
 
   if @course is :drag | :scroll or is_near(@landed, to) { return }
-  is_drag = is_sideways(@landed.on_screen, to.on_screen) and is_sideways(@landed.on_page, to.on_page)
+  is_drag =
+    is_sideways(@landed.on_screen, to.on_screen) and is_sideways(@landed.on_page, to.on_page)
   @course = if is_drag { :drag } else { :scroll }
 }
 

@@ -24,7 +24,7 @@ var grips = Map<Int, Grip>()
 var are_several = false
 
 pub fn follow() {
-  document.on_touchstart(event => land(event), passive: false)
+  document.on_touchstart(event => land(event), capture: true, passive: false)
   document.on_touchmove(event => move(event), passive: true)
   document.on_touchend(event => lift(event), passive: false)
   document.on_touchcancel(event => forget(event), passive: true)
@@ -39,6 +39,10 @@ pub fn follow() {
   document.on_contextmenu(_ => {
     for _, edit resting in @down { resting.rest() }
   })
+}
+
+pub fn press_nothing(touch: Touch) {
+  if edit @down.get(touch.identifier) is some(busy) { busy.rest() }
 }
 
 fn land(event: TouchEvent) {
@@ -126,7 +130,7 @@ action press(control: HTMLElement) {
 }
 
 // Each element that's touched gets an event, and each of those lists the others' touches too.
-fn touches_of(event: TouchEvent) -> List<Touch> {
+pub fn touches_of(event: TouchEvent) -> List<Touch> {
   event.changed_touches.filter(touch => event.target == some(touch.target))
 }
 

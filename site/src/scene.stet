@@ -1,5 +1,6 @@
 // The canvas, which is painted afresh at each frame.
 import browser
+import ./fingers
 import ./paint_arms
 import ./paint_body
 import ./paint_fish
@@ -30,7 +31,10 @@ pub view Scene() {
     on.pointercancel={sea.lift(event.id)}
     on.pointerleave={@mouse = none}
     on.contextmenu={answer_menu(event)}
-    on.mount={await animate(element)}
+    on.mount={
+      listen_round(element)
+      await animate(element)
+    }
   ></canvas>
 }
 
@@ -41,6 +45,38 @@ fn answer_menu(event: PointerEvent) {
 }
 
 fn point_of(event: PointerEvent) -> Point { Point { x: event.x, y: event.y } }
+
+fn point_on(canvas: HTMLCanvasElement, client_x: F64, client_y: F64) -> Point {
+  box = canvas.get_bounding_client_rect()
+  Point { x: client_x - box.x, y: client_y - box.y }
+}
+
+// A link can cover an arm's tip, and a browser gives a fingertip to any button that it overlaps. So
+// the canvas takes back each press that's centered on an arm.
+fn listen_round(canvas: HTMLCanvasElement) {
+  document.on_pointerdown(event => {
+    point = point_on(canvas, event.client_x, event.client_y)
+    if event.button == 0 and is_on_cards(event) and sea.area.is_on_arm(sea.animal, point) {
+      canvas.set_pointer_capture(event.pointer_id)
+      sea.press(event.pointer_id, point, event.time_stamp / 1000.0)
+    }
+  })
+
+  document.on_touchstart(event => keep_from_cards(canvas, event), passive: false)
+}
+
+// A finger's touch event comes just after its pointer event, so one that's on an arm has its hand.
+fn keep_from_cards(canvas: HTMLCanvasElement, event: TouchEvent) {
+  for touch in fingers.touches_of(event) {
+    point = point_on(canvas, touch.client_x, touch.client_y)
+    if is_on_cards(event) and sea.has_hand_at(point) {
+      event.prevent_default()
+      fingers.press_nothing(touch)
+    }
+  }
+}
+
+fn is_on_cards(event: Event) -> Bool { event.target_element?.closest(".cards") is not none }
 
 fn animate(canvas: HTMLCanvasElement) {
   pen = canvas.get_context("2d") else return

@@ -57,6 +57,9 @@ pub fn move(id: Int, to: Point, seconds: F64) {
   if edit @hands.get(id) is some(moving) { moving.move(edit @animal, @area, to, seconds) }
 }
 
+// Some browsers round a touch's place to whole pixels.
+pub fn has_hand_at(point: Point) -> Bool { @hands.any((_, it) => it.at.distance_to(point) < 2.0) }
+
 pub fn lift(id: Int) { @hands.swap_remove(id) }
 
 pub fn lift_all() { @hands.clear() }

@@ -16,6 +16,10 @@ pub data Stage { width: F64, height: F64 }
 // The room below the arms' tips, for their cards.
 const floor_height = 92.0
 
+// A point is on an arm if it's no farther than this to one side of it, or below its tip.
+const arm_radius = 4.0
+const tip_radius = 2.0
+
 // The distance between two arms. style.css gives the cards the same width.
 pub fn Stage.spacing(self) -> F64 { min(@width / 9.5, @height / 6.5) }
 
@@ -68,6 +72,12 @@ pub fn Stage.spot_near(self, animal: Squid, point: Point) -> Spot? {
   }
 
   nearest
+}
+
+pub fn Stage.is_on_arm(self, animal: Squid, point: Point) -> Bool {
+  spot = @spot_near(animal, point) else return false
+  (@point_of(animal, spot).x - point.x).abs() <= arm_radius
+    and point.y <= @y_of(spot.arm, weight_count - 1) + tip_radius
 }
 
 // How far a point is to the right of each arm, or of its nearer end if it's above or below.
