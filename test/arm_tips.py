@@ -57,6 +57,16 @@ def go_on_from_tip(browser):
     expect(screen.ask("[knots(), clicked]"), [[], []], "it presses no link")
 
 
+def tap_after_scrolling(browser):
+    screen = open_still_page(browser, 390, 844, joined=[4])
+    screen.put(5, 700, finger=2)
+    screen.slide(0, -60, finger=2)
+    screen.stop()
+    for weight in [20, 47]:
+        expect_to_reach_arm(screen, "Flick", *screen.weight_at(4, weight, (weight + 1) / 74))
+    screen.lift(2)
+
+
 def click_tip(browser):
     screen = open_still_page(browser, 390, 844, joined=[4], pointer=Mouse)
     expect_to_reach_arm(screen, "Flick", *screen.weight_at(4, 47, 48 / 74))
@@ -70,3 +80,4 @@ with open_browser() as browser:
     tap_tails(browser, 390, 844, weights=[44, 47])
     go_on_from_tip(browser)
     click_tip(browser)
+    tap_after_scrolling(browser)
