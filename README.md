@@ -160,6 +160,7 @@ The drawing, the gestures, the layout and the alert for a browser that won't sta
 - **Only neighbors cling, by their lower parts.** Other arms pass through each other.
 - **A ninth note is refused,** and the page says so. It takes no other note's arm.
 - **The echo starts at 40 of 100.** A still arm adds no sound, but the echo of its earlier sound rings on for up to four seconds.
+- **While a finger that has scrolled is still down,** another can tap an arm, but can't sweep, rub or pinch one.
 - **The keyboard doesn't do all that a pointer can.** A card touches its arm at a random place, always to the right and at one strength. It can't hold a pinch, stroke just part of an arm, choose where a knot goes, or dismiss the hint to sweep. The piano's letters are those of a QWERTY keyboard, whatever the layout.
 - **Two still fingers** on one arm, or on arms that cling, can in rare places keep a ripple going between them. The rule that ripples die down under a still hand covers one hand.
 

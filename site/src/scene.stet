@@ -56,24 +56,34 @@ fn point_on(canvas: HTMLCanvasElement, client_x: F64, client_y: F64) -> Point {
 fn listen_round(canvas: HTMLCanvasElement) {
   document.on_pointerdown(event => {
     point = point_on(canvas, event.client_x, event.client_y)
-    if event.button == 0 and is_on_cards(event) and sea.area.is_on_arm(sea.animal, point) {
+    if event.button == 0 and is_for_arm(event, point) {
       canvas.set_pointer_capture(event.pointer_id)
       sea.press(event.pointer_id, point, event.time_stamp / 1000.0)
     }
   })
 
-  document.on_touchstart(event => keep_from_cards(canvas, event), passive: false)
+  document.on_touchstart(event => answer_touch(canvas, event), passive: false)
 }
 
 // A finger's touch event comes just after its pointer event, so one that's on an arm has its hand.
-fn keep_from_cards(canvas: HTMLCanvasElement, event: TouchEvent) {
+// But while a finger that has scrolled is down there are no pointer events, and this stands in.
+fn answer_touch(canvas: HTMLCanvasElement, event: TouchEvent) {
   for touch in fingers.touches_of(event) {
     point = point_on(canvas, touch.client_x, touch.client_y)
-    if is_on_cards(event) and sea.has_hand_at(point) {
+    if not sea.has_hand_at(point) {
+      if not canvas.is_same_node(event.target_element) and not is_for_arm(event, point) { continue }
+      sea.tap(point)
+    }
+
+    if is_on_cards(event) {
       event.prevent_default()
       fingers.press_nothing(touch)
     }
   }
+}
+
+fn is_for_arm(event: Event, point: Point) -> Bool {
+  is_on_cards(event) and sea.area.is_on_arm(sea.animal, point)
 }
 
 fn is_on_cards(event: Event) -> Bool { event.target_element?.closest(".cards") is not none }

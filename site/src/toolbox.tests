@@ -31,6 +31,15 @@ test "a card shows its arm's outline, and then the same upside down and backward
   expect heights[72] == -heights[24] and heights[10] == 0.0
 }
 
+test "a finger's tap flicks an arm once, as a mouse's does" {
+  set_time_limit(120s)
+  tab = open_still_page()
+  tap_arm(tab, 3)
+  tab.finger_down(canvas, resting_x(4) - 20.0, 480.0)
+  tab.finger_up()
+  expect swing(tab, 4).is_near(swing(tab, 3), 0.5) and swing(tab, 3) > 10.0
+}
+
 test "each tool is chosen by its button or its number, and says how it's used" {
   tab = helpers.open_page()
   expect tab.name_of(chosen_tool) == "Flick"
