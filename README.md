@@ -7,7 +7,6 @@ It's written in Stet, whose pages are experimental. It has only been tried in Ch
     stet run --watch    # serves it at http://127.0.0.1:8080, and needs Node 22.15 or later
     stet prove
     stet test --scripts
-    stet build && for script in slow/*.py; do SITE=site/tmp/site $script; done
     stet release        # writes the site to site/dist, which needs https or localhost for its sound
 
 ## Playing it
@@ -111,7 +110,7 @@ Below, a *voice* is the part of the synth that plays one note, and a *tick* is o
 
 **An untouched ripple always dies down.**
 - Proved: While nothing touches it, the squid loses at least a fixed share of its motion at each tick, clinging or not. So does each arm that clings to none. In the end exactly none is left.
-- Only tested: That ticks go on in a hidden tab, and how many seconds it all takes. That ripples die down under one pinch that keeps still, on clinging arms too. REVIEWS.md has a case where a small one doesn't.
+- Only tested: That ticks go on in a hidden tab, and how many seconds it all takes. That ripples die down under one pinch that keeps still, on clinging arms too. "Its limits" has the exceptions.
 
 **A finger's tap does what it was aimed at, once, whatever other fingers are down.** A lone finger's tap is the browser's to judge, and the rest are the page's.
 - Proved: A move leaves a finger a tap just if it's still within 15 pixels of where it landed, on both the screen and the page. One that has stopped being a tap never becomes one again.
@@ -137,12 +136,17 @@ Below, a *voice* is the part of the synth that plays one note, and a *tick* is o
 **No touch leaves the arm that it touches with more than a set amount of motion.**
 - Checked on every touch, which scales the arm down until it's under the limit. An arm that's fed by the ones that it clings to can gather more.
 
-The drawing, the gestures, the layout and the alert for a browser that won't start its sound are only tested. Most tests of the page need Chromium. So do the scripts in test/, which play the built page in it, measure its real output and its pitches, break its audio in five ways, right-click a disabled button, and imitate a long press. They're skipped without it. The sound has been measured, but nobody has tuned it by ear.
+The drawing, the gestures, the layout and the alert for a browser that won't start its sound are only tested. Most tests of the page need Chromium. So do the scripts in test/, which play the built page in it, measure its real output and its pitches, break its audio in five ways, right-click a disabled button, and imitate fingertips and a long press. They're skipped without it. Each of them fails if it hears a sample past full scale. The sound has been measured, but nobody has tuned it by ear, and every touch has been Chromium's imitation.
+
+The scripts in slow/ are longer, so `stet test` leaves them out. This runs them:
+
+    stet build && for script in slow/*.py; do SITE=site/tmp/site $script; done
 
 ## What the brief left open
 
 - **One sweep flicks each arm once.** To flick one the same way again, draw back by a quarter of a gap.
-- **A hand that creeps counts every five pixels or so,** since less may be a waver. That goes for any sweep, and for a stroke of under about seven pixels a second. If it stops between two counts, a waver may finish that step, once.
+- **A sweep counts about every five pixels,** since less may be a waver. So does a stroke of under about seven pixels a second. If the hand stops between two counts, a waver may finish that one step.
+- **A tap may slip by 15 pixels,** and last for any time unless the browser calls it a long press. A finger on a slider that goes farther is dragging if it has gone more across than up or down, and otherwise leaves the slider alone.
 - **Motion is energy,** in the springs as well as the weights, so an arm that's held bent has some. In a tie, the leftmost arm is taken.
 - **The outline is read down the arm and back up.** Read one way only, a traveling ripple bends the pitch.
 - **A straight arm is silent even if it leans,** so two clinging arms can come to rest together.
@@ -161,8 +165,11 @@ The drawing, the gestures, the layout and the alert for a browser that won't sta
 - **A ninth note is refused,** and the page says so. It takes no other note's arm.
 - **The echo starts at 40 of 100.** A still arm adds no sound, but the echo of its earlier sound rings on for up to four seconds.
 - **While a finger that has scrolled is still down,** another can tap an arm, but can't sweep, rub or pinch one.
-- **The keyboard doesn't do all that a pointer can.** A card touches its arm at a random place, always to the right and at one strength. It can't hold a pinch, stroke just part of an arm, choose where a knot goes, or dismiss the hint to sweep. The piano's letters are those of a QWERTY keyboard, whatever the layout.
-- **Two still fingers** on one arm, or on arms that cling, can in rare places keep a ripple going between them. The rule that ripples die down under a still hand covers one hand.
+- **The keyboard doesn't do all that a pointer can.** A card touches its arm at a random place, always to the right and at one strength. It can't hold a pinch, stroke just part of an arm, choose where a knot goes, or dismiss the hint to sweep.
+- **Every letter key goes by its place on a QWERTY keyboard,** whatever the layout. That's the piano's letters, and Z, X, C and V too.
+- **One still pinch** low on an arm can keep a ripple of about two pixels going, if Ripples last is near its most.
+- **Two still fingers** on one arm, or on arms that cling, can in rare places keep a ripple going between them, or even work it up.
+- **A tug is measured in gaps,** and a narrow phone's are small. So there a pinching finger's tremble can count as a tug, and part a knot.
 
 ## The code
 
