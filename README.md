@@ -105,7 +105,7 @@ Below, a *voice* is the part of the synth that plays one note, and a *tick* is o
 - Only tested: That the blend takes 40 ms, and that a note that's let go fades out. An echo rings on for up to four seconds.
 
 **No sample of either channel passes full scale.** A limiter turns loud sound down, and then a curve rounds off any peak that's still over nine tenths of full scale.
-- Proved: Every level of that curve is within full scale, and silence stays silent. The rounding that it's drawn from leaves a sample of up to nine tenths as it is.
+- Proved: Every level of that curve is within full scale, and its level for silence is 0. The rounding that it's drawn from leaves a sample of up to nine tenths as it is.
 - Only tested: That all of the sound goes through the curve last, and that an ordinary chord comes out of it unchanged.
 
 **An untouched ripple always dies down.**
@@ -113,8 +113,8 @@ Below, a *voice* is the part of the synth that plays one note, and a *tick* is o
 - Only tested: That ticks go on in a hidden tab, and how many seconds it all takes. That ripples die down under one pinch that keeps still, on clinging arms too. "Its limits" has the exceptions.
 
 **A finger's tap does what it was aimed at, once, whatever other fingers are down.** A lone finger's tap is the browser's to judge, and the rest are the page's.
-- Proved: A move leaves a finger a tap just if it's still within 15 pixels of where it landed, on both the screen and the page. One that has stopped being a tap never becomes one again.
-- Only tested: That a tap then presses its control, just once, and leaves the other touches going. That a touch on an arm's end presses no link or card.
+- Proved: A move ends a tap just when it's judged to be too far from where the finger landed. A finger that has stopped being a tap never becomes one again.
+- Only tested: That this is over 15 pixels, on the screen or on the page. That a tap then presses its control, just once, and leaves the other touches going. That a touch on an arm's end presses no link or card.
 
 **Scrolling never changes a note, a nudge or a setting.**
 - Proved: A move that leaves a finger as far up or down as across from where it landed never starts a drag. A finger that has scrolled never becomes a drag or a tap.
