@@ -1,6 +1,6 @@
 #!/usr/bin/env python3
 """Taps the built page on a phone, in the ways that the page tests' fingers can't."""
-import sys, time
+import random, sys, time
 
 sys.dont_write_bytecode = True
 from chromium import open_browser
@@ -26,6 +26,33 @@ def start_with_chord(phone):
     phone.fingers.clear()
     expect_notes(phone, ["C3", "E3", "G3"], "three fingers that lift at one instant play a chord")
     phone.browser.wait_until("peak() > 0.03", "that's heard, though it's the page's first touch")
+
+
+def waver_in_chords(phone):
+    """Real fingers land, waver and lift in any order."""
+    draw, held = random.Random(1), set()
+    for _ in range(12):
+        names = draw.sample(["C3", "E3", "G3", "B3", "D4"], draw.randint(2, 4))
+        for finger, name in enumerate(names):
+            phone.put(*key(phone, name), finger)
+        for finger in draw.sample(range(len(names)), len(names)):
+            phone.slide(draw.uniform(-2, 2), draw.uniform(-2, 2), draw.choice(list(phone.fingers)), steps=1)
+            phone.lift(finger)
+        held ^= set(names)
+        phone.settle()
+        expect(set(phone.ask(NOTES)), held, f"wavering fingers each press one of {' '.join(names)}")
+        phone.stop()
+
+
+def zoom_from_key(phone):
+    phone.put(*key(phone, "C3"))
+    phone.put(*key(phone, "G3"), finger=2)
+    phone.slide(150, 0, finger=2)
+    phone.stop()
+    expect(phone.ask("visualViewport.scale > 1.2"), True, "two fingers zoom the page")
+    phone.lift(1)
+    phone.lift(2)
+    expect_notes(phone, [], "neither presses its key, though one kept still")
 
 
 def tap_after_scrolling(phone):
@@ -114,6 +141,6 @@ def set_slider_in_company(phone):
 
 
 with open_browser() as browser:
-    for play in [start_with_chord, tap_after_scrolling, rest_for_long, scroll_from_nudge,
-                 stop_a_glide, set_slider_in_company]:
+    for play in [start_with_chord, waver_in_chords, tap_after_scrolling, rest_for_long,
+                 scroll_from_nudge, stop_a_glide, set_slider_in_company, zoom_from_key]:
         play(Screen(browser, 390, 844, SETUP + "history.scrollRestoration = 'manual'"))
