@@ -15,7 +15,7 @@ Press **Start a drone**, and sweep across the glowing arms.
 
 - **Notes.** A click on the piano keeps a note on until the next click. The letters from A to ; hold notes while they're down, or turn them on and off with Shift. A letter alone leaves a note on if it's kept on already. Z and X change the piano's octave. Escape lets go of every note, unless it's closing a tooltip. Leaving the window, or calling for the browser's menu with a mouse, lets go of the notes that letters are holding. A finger's or a pen's long press lets go of nothing.
 - **Touches.** Keys 1 to 4 choose **Flick**, **Stroke**, **Pinch** or **Stiffen**. Several fingers work at once.
-- **Taps.** Each finger's tap on a key, a button or a choice counts once, as it lifts, whatever other fingers are down. A finger that scrolls presses nothing.
+- **Taps.** Each finger's tap on a key, a button or a choice counts once, as it lifts, whatever other fingers are down. A finger that scrolls or zooms presses nothing.
 - **Clinging.** Two neighbors cling if their lower halves touch, and then trade ripples. To part them, pinch the knot and yank it either way. A gentle pull, or a still pinch beside it, draws both arms along.
 - **Cards.** The card below each arm shows its note and one cycle of its wave. Pressing it uses the chosen tool on that arm, and the link between two cards joins or parts their arms, so each tool can be used without a pointer.
 - **An arm comes before a card or a link.** A touch that's centered within four pixels of an arm, down to its tip, uses the chosen tool there, even if the fingertip overlaps a button.
@@ -164,7 +164,7 @@ The scripts in slow/ are longer, so `stet test` leaves them out. This runs them:
 - **Only neighbors cling, by their lower parts.** Other arms pass through each other.
 - **A ninth note is refused,** and the page says so. It takes no other note's arm.
 - **The echo starts at 40 of 100.** A still arm adds no sound, but the echo of its earlier sound rings on for up to four seconds.
-- **While a finger that has scrolled is still down,** another can tap an arm, but can't sweep, rub or pinch one.
+- **While a finger that has scrolled is still down,** another can tap an arm, but can't sweep, rub or pinch one. Three fingers on the controls count as that once they waver.
 - **The keyboard doesn't do all that a pointer can.** A card touches its arm at a random place, always to the right and at one strength. It can't hold a pinch, stroke just part of an arm, choose where a knot goes, or dismiss the hint to sweep.
 - **Every letter key goes by its place on a QWERTY keyboard,** whatever the layout. That's the piano's letters, and Z, X, C and V too.
 - **One still pinch** low on an arm can keep a ripple of about two pixels going, if Ripples last is near its most.

@@ -30,9 +30,12 @@ pub fn follow() {
   document.on_touchcancel(event => forget(event), passive: true)
   document.on_input(event => hold_back(event), capture: true)
 
-  // This is how the browser says that it's taking over, to scroll or zoom.
+  // This is how the browser says that it's taking over to scroll. It says so of several fingers at
+  // their slightest waver, so their taps are judged only by how far they and the page move.
   document.on_pointercancel(_ => {
-    for _, edit taken in @down { taken.scroll() }
+    for _, edit taken in @down {
+      if not @are_several or taken.course == :drag { taken.scroll() }
+    }
   })
 
   // A long press isn't a tap.
@@ -61,8 +64,9 @@ fn land(event: TouchEvent) {
   }
 }
 
+// This looks at every finger, since the page may have moved under one that has kept still.
 fn move(event: TouchEvent) {
-  for touch in touches_of(event) {
+  for touch in event.touches + event.changed_touches {
     edit moving = @down.get(touch.identifier) else continue
     moving.move(place_of(touch))
     edit grip = @grips.get(touch.identifier) else continue
@@ -134,9 +138,13 @@ pub fn touches_of(event: TouchEvent) -> List<Touch> {
   event.changed_touches.filter(touch => event.target == some(touch.target))
 }
 
+// Zooming shifts the window's corner too, so it counts as moving the page.
 fn place_of(touch: Touch) -> Place {
-  Place {
-    on_screen: Point { x: touch.screen_x, y: touch.screen_y },
-    on_page: Point { x: touch.page_x, y: touch.page_y },
-  }
+  on_screen = Point { x: touch.screen_x, y: touch.screen_y }
+  left = window.visual_viewport?.page_left else window.scroll_x
+  top = window.visual_viewport?.page_top else window.scroll_y
+
+  // In some windows the controls scroll by themselves.
+  inner = touch.target.as<Element>()?.closest(".controls")?.scroll_top else 0.0
+  Place { on_screen, on_page: Point { x: on_screen.x + left, y: on_screen.y + top + inner } }
 }
