@@ -112,7 +112,7 @@ Below, a *voice* is the part of the synth that plays one note, and a *tick* is o
 - Proved: While nothing touches it, the squid loses at least a fixed share of its motion at each tick, clinging or not. So does each arm that clings to none. In the end exactly none is left.
 - Only tested: That ticks go on in a hidden tab, and how many seconds it all takes. That ripples die down under one pinch that keeps still, on clinging arms too. "Its limits" has the exceptions.
 
-**A finger's tap does what it was aimed at, once, whatever other fingers are down.** A lone finger's tap is the browser's to judge, and the rest are the page's.
+**A finger's tap does what it was aimed at, once, whatever other fingers are down.** A lone finger's tap on a button is the browser's to judge, and the rest are the page's.
 - Proved: A move ends a tap just when it's judged to be too far from where the finger landed. A finger that has stopped being a tap never becomes one again.
 - Only tested: That this is over 15 pixels, on the screen or on the page. That a tap then presses its control, just once, and leaves the other touches going. That a touch on an arm's end presses no link or card.
 
