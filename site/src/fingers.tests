@@ -217,3 +217,24 @@ test "a finger that scrolls changes nothing at any moment, whichever control it 
     expect shown_and_saved(tab) == before
   }
 }
+
+fn amount_of(tab: BrowserTab, slider: Str) -> Int {
+  tab.value(slider).to_int() else panic("a slider has a number")
+}
+
+test "a drag keeps its slider's value when it turns down, or is interrupted, and doesn't scroll" {
+  set_time_limit(120s)
+  is_interrupted = each(false, true)
+  tab = open_phone(390, 844)
+  bring_to_middle(tab, "Volume")
+  (top, thumb) = (top_of_page(tab), tab.bounding_box("Volume").width * 0.69)
+  tab.finger_down("Volume", thumb, 12.0)
+  expect amount_of(tab, "Volume") == 70
+  tab.finger_move("Volume", thumb - 60.0, 12.0)
+  dragged_to = amount_of(tab, "Volume")
+  expect dragged_to < 55
+  tab.finger_move("Volume", thumb - 60.0, 162.0)
+  if is_interrupted { tab.cancel_touch() } else { tab.finger_up() }
+  wait(1s)
+  expect amount_of(tab, "Volume") == dragged_to and top_of_page(tab) == top
+}

@@ -1,5 +1,5 @@
-import test_tabs { css, wait }
-import ./helpers { canvas, held_notes, open_page, owners }
+import test_tabs { becomes_true, css, role, wait }
+import ./helpers { canvas, held_notes, open_page, owners, rows }
 
 with test_tabs
 
@@ -144,4 +144,28 @@ test "a right click on any part of the page lets go of every letter's note" {
     expect held_notes(tab) == ["D3"]
     for letter in ["a", "g"] { tab.key_up(letter) }
   }
+}
+
+test "Shift and ; keep E4 on, and no letter does anything with Alt" {
+  tab = open_page()
+  for key in ["shift", ";"] { tab.key_down(key) }
+  for key in ["shift", ";"] { tab.key_up(key) }
+  expect rows(tab) == ["E4 0¢ 329.63"]
+  tab.key_down("alt")
+  for letter in ["c", "v", "x", "a"] {
+    tab.key_down(letter)
+    expect rows(tab) == ["E4 0¢ 329.63"] and tab.is_visible("Octave 3")
+    tab.key_up(letter)
+  }
+}
+
+test "an Escape that closes a tooltip lets go of nothing, and the next lets go of every note" {
+  tab = open_page()
+  tab.click("Dusk")
+  tab.hover("Join arms 4 and 5")
+  expect becomes_true(2s, () => tab.is_visible(role(:tooltip)))
+  tab.press("escape")
+  expect not tab.is_visible(role(:tooltip)) and held_notes(tab).size == 5
+  tab.press("escape")
+  expect held_notes(tab).is_empty()
 }

@@ -1,5 +1,5 @@
 import test_tabs { BrowserTab, css, open_blank_tab }
-import ./helpers { held_notes, open_page, owners, sliders, tuning_shown }
+import ./helpers { held_notes, open_page, owners, rows, sliders, tuning_shown }
 
 with test_tabs
 
@@ -83,4 +83,15 @@ test "the arrow keys tune, and a letter then plays its note and tunes nothing" {
   }
 
   expect tuning_shown(tab) == "Pure, D♯, 441 Hz"
+}
+
+test "a second tab shares the tuning but not the notes, so its chord retunes the first" {
+  first = open_page()
+  for button in ["Pure", "Dusk"] { first.click(button) }
+  expect rows(first)[1] == "F3 6/5 0¢ 176.20"
+  second = open_page()
+  expect held_notes(second).is_empty()
+  second.click("Dawn")
+  expect rows(first).map(row => row.cut(' ').0) == ["D3", "F3", "A3", "C4", "E4"]
+  expect rows(first)[1] == "F3 4/3 0¢ 174.42"
 }
