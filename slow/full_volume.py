@@ -4,8 +4,8 @@ import os, sys
 
 sys.dont_write_bytecode = True
 sys.path.append(os.path.join(os.path.dirname(__file__), "../test"))
-from chromium import open_browser
-from loudest import WHITE_KEYS, sweep_at_full_volume
+from helpers.chromium import open_browser
+from helpers.loudest import WHITE_KEYS, sweep_at_full_volume
 
 with open_browser() as browser:
     for buttons in [WHITE_KEYS, ["Dusk"]]:

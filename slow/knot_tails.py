@@ -4,8 +4,8 @@ import os, sys
 
 sys.dont_write_bytecode = True
 sys.path.append(os.path.join(os.path.dirname(__file__), "../test"))
-from chromium import open_browser
-from tails import tap_tails
+from helpers.chromium import open_browser
+from helpers.tails import tap_tails
 
 with open_browser() as browser:
     for width, height in [(390, 844), (320, 568)]:

@@ -4,9 +4,9 @@ import os, sys, time
 
 sys.dont_write_bytecode = True
 sys.path.append(os.path.join(os.path.dirname(__file__), "../test"))
-from chromium import open_browser
-from phone import Mouse, Screen
-from pitches import SETUP, let_arms_rest
+from helpers.chromium import open_browser
+from helpers.phone import Mouse, Screen
+from helpers.pitches import SETUP, let_arms_rest
 
 
 def rest_and_slide(browser, screen, wavers):

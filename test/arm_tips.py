@@ -3,9 +3,9 @@
 import random, sys
 
 sys.dont_write_bytecode = True
-from chromium import open_browser
-from phone import Mouse, expect
-from tails import expect_to_reach_arm, let_rest, open_still_page, tap_tails
+from helpers.chromium import open_browser
+from helpers.phone import Mouse, expect
+from helpers.tails import expect_to_reach_arm, let_rest, open_still_page, tap_tails
 
 
 def tap_what_is_painted(browser, draw, width, height):

@@ -3,9 +3,9 @@
 import random, sys, time
 
 sys.dont_write_bytecode = True
-from chromium import open_browser
-from phone import Screen, expect
-from pitches import SETUP, expect_pitch
+from helpers.chromium import open_browser
+from helpers.phone import Screen, expect
+from helpers.pitches import SETUP, expect_pitch
 
 NOTES = "[...document.querySelectorAll('.piano [aria-pressed=true]')].map(key => key.ariaLabel)"
 

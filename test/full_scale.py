@@ -3,8 +3,8 @@
 import random, sys, time
 
 sys.dont_write_bytecode = True
-from chromium import open_browser
-from loudest import WHITE_KEYS, sweep_at_full_volume
+from helpers.chromium import open_browser
+from helpers.loudest import WHITE_KEYS, sweep_at_full_volume
 
 # This plays a sound of the script's own from where the synth is connected, in one channel.
 INTRUDER = """

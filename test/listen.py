@@ -3,7 +3,7 @@
 import sys, time
 
 sys.dont_write_bytecode = True
-from chromium import open_browser
+from helpers.chromium import open_browser
 
 
 def listen(browser):

@@ -3,7 +3,7 @@
 import sys
 
 sys.dont_write_bytecode = True
-from chromium import open_browser
+from helpers.chromium import open_browser
 
 # These have no low harmonics in common.
 NOTES = [("d", "E3", 164.81), ("t", "F♯3", 185.0), ("l", "D4", 293.66)]

@@ -3,8 +3,8 @@
 import sys
 
 sys.dont_write_bytecode = True
-from chromium import open_browser
-from pitches import SETUP, expect_pitch, expect_silence, let_arms_rest
+from helpers.chromium import open_browser
+from helpers.pitches import SETUP, expect_pitch, expect_silence, let_arms_rest
 
 with open_browser() as browser:
     d3 = 440 * 2 ** (-19 / 12)

@@ -3,7 +3,7 @@
 import sys
 
 sys.dont_write_bytecode = True
-from chromium import open_browser
+from helpers.chromium import open_browser
 
 ALERT = """[...document.querySelectorAll("[role=alert]")]
   .some(it => it.checkVisibility() && it.innerText.includes("wouldn’t start the sound"))"""

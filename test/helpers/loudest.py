@@ -1,8 +1,8 @@
 """Plays the built page as loudly as a person can, for the scripts that check it doesn't clip."""
 import sys, time
 
-from phone import Mouse
-from pitches import SETUP
+from .phone import Mouse
+from .pitches import SETUP
 
 WHITE_KEYS = ["C3", "D3", "E3", "F3", "G3", "A3", "B3", "C4"]
 

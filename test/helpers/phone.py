@@ -1,4 +1,4 @@
-"""Imitates a phone's screen, and fingertips 24 pixels wide, for the scripts in this folder."""
+"""Imitates a phone's screen, and fingertips 24 pixels wide."""
 import json, sys, time
 
 # This works out where a weight hangs at rest, as stage.stet does. It may be between two weights.

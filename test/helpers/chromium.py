@@ -1,4 +1,4 @@
-"""Opens the built page in Chromium, and taps its sound, for the scripts in this folder."""
+"""Opens the built page in Chromium, and taps its sound."""
 import contextlib, functools, http.server, json, os, shutil, subprocess, sys, tempfile, threading, time
 
 # This runs before the page, and copies whatever is sent to the loudspeakers into an analyser.

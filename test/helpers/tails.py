@@ -1,8 +1,8 @@
 """Touches the ends of the built page's arms, for the scripts that check what such a touch reaches."""
 import sys
 
-from phone import Screen, expect
-from pitches import SETUP
+from .phone import Screen, expect
+from .pitches import SETUP
 
 WATCHERS = """
 window.clicked = []
