@@ -5,14 +5,14 @@ import os, sys, time
 sys.dont_write_bytecode = True
 sys.path.append(os.path.join(os.path.dirname(__file__), "../test"))
 from helpers.chromium import open_browser
-from helpers.phone import Mouse, Screen
-from helpers.pitches import SETUP, let_arms_rest
+from helpers.pointers import Mouse, Phone
+from helpers.sound import SETUP, fall_silent
 
 
 def rest_and_slide(browser, screen, wavers):
     browser.key("keyDown", "h")
     browser.wait_until("peak() > 0.003", "A3 sounds")
-    let_arms_rest(browser)
+    fall_silent(browser)
     browser.ask("press('Let go', 'A3', 'Stroke'), slide('Ripples last', 2400)")
     screen.settle()
     x, y = screen.weight_at(1, 24.5)
@@ -25,7 +25,7 @@ def rest_and_slide(browser, screen, wavers):
         if step >= 280:
             time.sleep(0.2)
         elif step % 5 == 0:
-            browser.ask("skipped += 900")
+            browser.ask("skipSeconds(0.9)")
     if (peak := browser.ask("peak()")) >= 0.01:
         sys.exit(f"FAILED: a resting hand still peaks at {peak:.3f} after a minute")
     print("ok: a resting hand's ripple dies")
@@ -39,5 +39,5 @@ def rest_and_slide(browser, screen, wavers):
 
 
 with open_browser() as browser:
-    rest_and_slide(browser, Screen(browser, 390, 844, SETUP), [(0, 0.5), (0, -0.5)])
+    rest_and_slide(browser, Phone(browser, 390, 844, SETUP), [(0, 0.5), (0, -0.5)])
     rest_and_slide(browser, Mouse(browser, 1280, 800, SETUP), [(2, 2), (-2, -2), (2, -2), (-2, 2)])

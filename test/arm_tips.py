@@ -4,8 +4,9 @@ import random, sys
 
 sys.dont_write_bytecode = True
 from helpers.chromium import open_browser
-from helpers.phone import Mouse, expect
-from helpers.tails import expect_to_reach_arm, let_rest, open_still_page, tap_tails
+from helpers.page import expect, let_arms_rest
+from helpers.pointers import Mouse
+from helpers.tails import expect_to_reach_arm, open_still_page, tap_tails
 
 
 def tap_what_is_painted(browser, draw, width, height):
@@ -29,7 +30,7 @@ def tap_round_buttons(browser):
             expect([it.endswith(name) for it in pressed], [True], f"({across}, {down}) presses {name}")
             if screen.ask("knots()"):
                 browser.ask("press('Tug apart arms 4 and 5')")
-            let_rest(screen)
+            let_arms_rest(browser)
 
 
 def go_on_from_tip(browser):
@@ -42,7 +43,7 @@ def go_on_from_tip(browser):
     screen.settle()
     expect(screen.ask("[scrollY, isRippling()]"), [0, True], "a stroke up from a tip doesn't scroll")
 
-    let_rest(screen)
+    let_arms_rest(browser)
     screen.put(5, 150, finger=2)
     expect_to_reach_arm(screen, "Flick", *screen.weight_at(4, 47, 48 / 74))
     screen.lift(2)

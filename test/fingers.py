@@ -4,19 +4,13 @@ import random, sys, time
 
 sys.dont_write_bytecode = True
 from helpers.chromium import open_browser
-from helpers.phone import Screen, expect
-from helpers.pitches import SETUP, expect_pitch
-
-NOTES = "[...document.querySelectorAll('.piano [aria-pressed=true]')].map(key => key.ariaLabel)"
+from helpers.page import expect, expect_notes
+from helpers.pointers import Phone
+from helpers.sound import SETUP, expect_pitch
 
 
 def key(phone, name):
     return phone.point_on(name, down=0.8)
-
-
-def expect_notes(phone, notes, what):
-    phone.settle()
-    expect(phone.ask(NOTES), notes, what)
 
 
 def start_with_chord(phone):
@@ -24,7 +18,7 @@ def start_with_chord(phone):
         phone.put(*key(phone, name), finger)
     phone.touch("touchEnd", {})
     phone.fingers.clear()
-    expect_notes(phone, ["C3", "E3", "G3"], "three fingers that lift at one instant play a chord")
+    expect_notes(phone.browser, ["C3", "E3", "G3"], "three fingers that lift at one instant play a chord")
     phone.browser.wait_until("peak() > 0.03", "that's heard, though it's the page's first touch")
 
 
@@ -40,7 +34,7 @@ def waver_in_chords(phone):
             phone.lift(finger)
         held ^= set(names)
         phone.settle()
-        expect(set(phone.ask(NOTES)), held, f"wavering fingers each press one of {' '.join(names)}")
+        expect(set(phone.ask("litKeys()")), held, f"wavering fingers each press one of {' '.join(names)}")
         phone.stop()
 
 
@@ -52,7 +46,7 @@ def zoom_from_key(phone):
     expect(phone.ask("visualViewport.scale > 1.2"), True, "two fingers zoom the page")
     phone.lift(1)
     phone.lift(2)
-    expect_notes(phone, [], "neither presses its key, though one kept still")
+    expect_notes(phone.browser, [], "neither presses its key, though one kept still")
 
 
 def tap_after_scrolling(phone):
@@ -60,7 +54,7 @@ def tap_after_scrolling(phone):
     phone.slide(0, -60)
     phone.stop()
     phone.tap(*key(phone, "G3"), finger=2)
-    expect_notes(phone, ["G3"], "a tap counts while a finger that has scrolled is still down")
+    expect_notes(phone.browser, ["G3"], "a tap counts while a finger that has scrolled is still down")
 
     before = phone.ask("scrollY")
     phone.put(*key(phone, "B3"), finger=2)
@@ -69,7 +63,7 @@ def tap_after_scrolling(phone):
     expect(phone.ask("scrollY") > before + 20, True, "the first finger scrolls on")
     phone.lift(2)
     phone.lift(1)
-    expect_notes(phone, ["G3"], "neither it nor a finger that the page moved under presses a key")
+    expect_notes(phone.browser, ["G3"], "neither it nor a finger that the page moved under presses a key")
 
 
 def rest_for_long(phone):
@@ -78,11 +72,11 @@ def rest_for_long(phone):
               "'contextmenu', { pointerType: 'touch', bubbles: true }))")
     phone.tap(*key(phone, "G3"), finger=2)
     phone.lift(1)
-    expect_notes(phone, ["G3"], "a long press doesn't become a tap when another finger joins it")
+    expect_notes(phone.browser, ["G3"], "a long press doesn't become a tap when another finger joins it")
 
 
 def bring_to_middle(phone, name):
-    phone.browser.ask(f"control('{name}').scrollIntoView({{ block: 'center' }})")
+    phone.ask(f"control('{name}').scrollIntoView({{ block: 'center' }})")
     phone.settle()
 
 
@@ -105,7 +99,7 @@ def scroll_from_nudge(phone):
 
 def stop_a_glide(phone):
     """On a busy machine the finger may miss the slider or the glide, and then this tries again."""
-    phone.browser.ask("""press('Dusk'), addEventListener('touchstart', event =>
+    phone.ask("""press('Dusk'), addEventListener('touchstart', event =>
         window.hasStopped = event.target.type == 'range' && !event.cancelable, { passive: false })""")
     for attempt in range(40):
         bring_to_middle(phone, "Nudge A3")
@@ -143,4 +137,4 @@ def set_slider_in_company(phone):
 with open_browser() as browser:
     for play in [start_with_chord, waver_in_chords, tap_after_scrolling, rest_for_long,
                  scroll_from_nudge, stop_a_glide, set_slider_in_company, zoom_from_key]:
-        play(Screen(browser, 390, 844, SETUP + "history.scrollRestoration = 'manual'"))
+        play(Phone(browser, 390, 844, SETUP + "history.scrollRestoration = 'manual'"))

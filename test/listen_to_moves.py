@@ -4,7 +4,7 @@ import sys
 
 sys.dont_write_bytecode = True
 from helpers.chromium import open_browser
-from helpers.pitches import SETUP, expect_pitch, expect_silence, let_arms_rest
+from helpers.sound import SETUP, expect_pitch, expect_silence, fall_silent
 
 # Neither A3 nor A4 has any sound in this band, so only a glide from one to the other fills it.
 BETWEEN = """
@@ -47,6 +47,6 @@ with open_browser() as browser:
         browser.ask("press('Drone down')")
         expect_pitch(browser, nudged / factor, "Drone down halves that pitch")
 
-    let_arms_rest(browser)
+    fall_silent(browser)
     for button in ["Drone up", "Drone up", "Drone down"]:
         expect_silence(browser, button)

@@ -4,7 +4,7 @@ import sys
 
 sys.dont_write_bytecode = True
 from helpers.chromium import open_browser
-from helpers.pitches import SETUP, expect_pitch, expect_silence, let_arms_rest
+from helpers.sound import SETUP, expect_pitch, expect_silence, fall_silent
 
 with open_browser() as browser:
     d3 = 440 * 2 ** (-19 / 12)
@@ -23,6 +23,6 @@ with open_browser() as browser:
     browser.ask("press('Let go', 'F3')")
     expect_pitch(browser, tuned, "it has no nudge when it's let go and held again at once")
 
-    let_arms_rest(browser)
+    fall_silent(browser)
     for button in ["Pure", "C", "Raise concert A", "Nudge F3 down"]:
         expect_silence(browser, button)

@@ -4,6 +4,7 @@ import sys
 
 sys.dont_write_bytecode = True
 from helpers.chromium import open_browser
+from helpers.page import expect_notes
 
 
 def finger(browser, event, x):
@@ -16,14 +17,6 @@ def call_for_menu(browser, pointer, selector):
         'contextmenu', {{ pointerType: '{pointer}', bubbles: true, cancelable: true }}))""")
 
 
-def expect_notes(browser, notes, what):
-    """Waits for two frames first, so that a note that's let go has left the piano."""
-    browser.ask("window.isDrawn = false;"
-                "requestAnimationFrame(() => requestAnimationFrame(() => isDrawn = true))")
-    browser.wait_until(f"""isDrawn && [...document.querySelectorAll('.piano [aria-pressed=true]')]
-        .map(key => key.ariaLabel).join() == '{notes}'""", what)
-
-
 with open_browser() as browser:
     browser.call("Emulation.setDeviceMetricsOverride",
                  width=1280, height=800, deviceScaleFactor=1, mobile=False)
@@ -31,24 +24,23 @@ with open_browser() as browser:
     browser.call("Emulation.setScrollbarsHidden", hidden=True)
     browser.load("addEventListener('contextmenu', () => window.wasLong = true)")
     browser.call("Emulation.setEmitTouchEventsForMouse", enabled=True, configuration="mobile")
-    browser.ask("document.querySelector('[aria-label=Pinch]').click()")
+    browser.ask("press('Pinch')")
     browser.wait_until("document.querySelector('canvas.tool-pinch')?.width == 880", "it's painted")
-    browser.ask("document.querySelector('[aria-label=D3]').click()")
+    browser.ask("press('D3')")
     browser.key("keyDown", "a")
-    expect_notes(browser, "C3,D3", "a letter holds one note, and another is kept on")
+    expect_notes(browser, ["C3", "D3"], "a letter holds one note, and another is kept on")
 
     # The fourth arm hangs at 794, and the fifth at 886.
     finger(browser, "mousePressed", 794)
     browser.wait_until("window.wasLong", "the press is a long one")
     finger(browser, "mouseMoved", 910)
-    browser.wait_until("""!!document.querySelector('[aria-label="Tug apart arms 4 and 5"]')""",
-                       "the finger still has hold of its arm")
-    expect_notes(browser, "C3,D3", "both notes stay through the long press")
+    browser.wait_until("knots().includes('Tug apart arms 4 and 5')", "the finger still has hold of its arm")
+    expect_notes(browser, ["C3", "D3"], "both notes stay through the long press")
 
     # Chromium can't imitate a pen's long press, so these send its event by hand.
     for pointer in ["touch", "pen"]:
         for selector in ["canvas", ".controls"]:
             call_for_menu(browser, pointer, selector)
-            expect_notes(browser, "C3,D3", f"both stay when a {pointer} rests on {selector}")
+            expect_notes(browser, ["C3", "D3"], f"both stay when a {pointer} rests on {selector}")
     call_for_menu(browser, "mouse", ".controls")
-    expect_notes(browser, "D3", "the same event from a mouse lets go of the letter's note")
+    expect_notes(browser, ["D3"], "the same event from a mouse lets go of the letter's note")

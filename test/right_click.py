@@ -9,9 +9,7 @@ with open_browser() as browser:
     browser.load()
     browser.key("keyDown", "z")
     browser.key("keyDown", "a")
-    browser.wait_until("""!!document.querySelector('.piano [aria-pressed=true]')
-        && document.querySelector('[aria-label="Octave down"]').disabled""", "a letter holds a note")
-    box = "document.querySelector('[aria-label=\"Octave down\"]').getBoundingClientRect()"
-    x, y = browser.ask(f"{box}.x + {box}.width / 2"), browser.ask(f"{box}.y + {box}.height / 2")
+    browser.wait_until("litKeys().length > 0 && control('Octave down').disabled", "a letter holds a note")
+    x, y = browser.ask("pointOn('Octave down', 0.5, 0.5)")
     browser.send("Input.dispatchMouseEvent", type="mousePressed", x=x, y=y, button="right", clickCount=1)
-    browser.wait_until("!document.querySelector('.piano [aria-pressed=true]')", "the note is let go")
+    browser.wait_until("litKeys().length == 0", "the note is let go")

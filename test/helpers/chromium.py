@@ -1,5 +1,7 @@
 """Opens the built page in Chromium, and taps its sound."""
-import contextlib, functools, http.server, json, os, shutil, subprocess, sys, tempfile, threading, time
+import contextlib, functools, http.server, json, os, pathlib, shutil, subprocess, sys, tempfile, threading, time
+
+PAGE = pathlib.Path(__file__).with_name("page.js").read_text()
 
 # This runs before the page, and copies whatever is sent to the loudspeakers into an analyser.
 TAP = """
@@ -23,11 +25,6 @@ AudioNode.prototype.connect = function (target, ...rest) {
     }
   }
   return connect.call(this, target, ...rest)
-}
-window.slide = (words, value) => {
-  const { control } = [...document.querySelectorAll("label")].find(it => it.innerText.includes(words))
-  control.value = value
-  control.dispatchEvent(new Event("input", { bubbles: true }))
 }
 window.peak = () => {
   if (!window.ear) return 0
@@ -79,12 +76,24 @@ class Browser:
     def read_byte(self):
         return self.process.stdout.read(1) or sys.exit("Chromium has gone")
 
+    def evaluate(self, expression):
+        return self.call("Runtime.evaluate", expression=expression, awaitPromise=True, returnByValue=True)
+
     def ask(self, expression):
-        return self.call("Runtime.evaluate", expression=expression)["result"].get("value")
+        """Runs some JavaScript in the page, waits for it if it's a promise, and returns its value."""
+        reply = self.evaluate(expression)
+        if "exceptionDetails" in reply:
+            sys.exit(f"FAILED: {expression}: {reply['result'].get('description')}")
+        return reply["result"].get("value")
+
+    def settle(self):
+        """Waits until the page has drawn whatever it was last sent."""
+        self.ask("waitForFrames(3)")
 
     def wait_until(self, expression, what):
+        """An exception counts as not yet, since the page may not have made what this asks about."""
         deadline = time.monotonic() + 45
-        while not self.ask(expression):
+        while not self.evaluate(expression)["result"].get("value"):
             if time.monotonic() > deadline:
                 sys.exit(f"FAILED: {what}")
             time.sleep(0.1)
@@ -103,7 +112,7 @@ class Browser:
         """Loads the page afresh, and runs `setup` before it."""
         self.expect_no_clipping()
         self.call("Page.enable")
-        script = self.call("Page.addScriptToEvaluateOnNewDocument", source=f"{TAP};{setup}")
+        script = self.call("Page.addScriptToEvaluateOnNewDocument", source=f"{PAGE};{TAP};{setup}")
         self.ask("window.isStale = true")
         self.call("Page.navigate", url=self.address)
         self.wait_until("!window.isStale && !!document.querySelector('.piano')", "the page loads")

@@ -1,14 +1,13 @@
 """Plays the built page as loudly as a person can, for the scripts that check it doesn't clip."""
 import sys, time
 
-from .phone import Mouse
-from .pitches import SETUP
+from .pointers import Mouse
 
 WHITE_KEYS = ["C3", "D3", "E3", "F3", "G3", "A3", "B3", "C4"]
 
 
 def sweep_at_full_volume(browser, buttons, echo):
-    mouse = Mouse(browser, 1280, 800, SETUP)
+    mouse = Mouse(browser, 1280, 800)
     browser.key("keyDown", "1")
     browser.ask(f"slide('Volume', 100), slide('Echo', {echo}), press(...{buttons})")
     browser.wait_until("peak() > 0.03", "the notes sound")

@@ -1,6 +1,8 @@
 """Listens to the built page's synth, for the scripts that measure its pitches."""
 import sys, time
 
+from .page import let_arms_rest
+
 SETUP = """
 // This listens to the synth itself, since an echo would blur its pitch.
 const connectSynth = AudioWorkletNode.prototype.connect
@@ -33,14 +35,6 @@ window.pitchNear = (guess, heard = samples(), size = 8192, hop = 1024) => {
   }
   return Math.hypot(x, y) < 1 ? NaN : guess + Math.atan2(y, x) * rate / hop / (4 * Math.PI)
 }
-
-window.press = (...names) => names.forEach(name => [...document.querySelectorAll("button, label")]
-  .find(it => (it.ariaLabel ?? it.innerText.trim()) == name).click())
-
-// This lets a test skip the wait for an arm to come to rest.
-const realNow = performance.now.bind(performance)
-window.skipped = 0
-performance.now = () => realNow() + skipped
 """
 
 
@@ -59,7 +53,6 @@ def expect_silence(browser, button):
     print(f"ok: a still arm is silent after {button}")
 
 
-def let_arms_rest(browser):
-    browser.ask("slide('Ripples last', 400), window.hurry = setInterval(() => skipped += 1000, 50)")
+def fall_silent(browser):
+    let_arms_rest(browser)
     browser.wait_until("samples().every(level => level == 0)", "its arm comes to rest")
-    browser.ask("clearInterval(hurry)")
