@@ -6,7 +6,7 @@ sys.dont_write_bytecode = True
 sys.path.append(os.path.join(os.path.dirname(__file__), "../test"))
 from helpers.chromium import open_browser
 from helpers.pointers import Mouse, Phone
-from helpers.sound import SETUP, fall_silent
+from helpers.sound import fall_silent
 
 
 def rest_and_slide(browser, screen, wavers):
@@ -39,5 +39,5 @@ def rest_and_slide(browser, screen, wavers):
 
 
 with open_browser() as browser:
-    rest_and_slide(browser, Phone(browser, 390, 844, SETUP), [(0, 0.5), (0, -0.5)])
-    rest_and_slide(browser, Mouse(browser, 1280, 800, SETUP), [(2, 2), (-2, -2), (2, -2), (-2, 2)])
+    rest_and_slide(browser, Phone(browser, 390, 844), [(0, 0.5), (0, -0.5)])
+    rest_and_slide(browser, Mouse(browser, 1280, 800), [(2, 2), (-2, -2), (2, -2), (-2, 2)])

@@ -6,7 +6,7 @@ sys.dont_write_bytecode = True
 from helpers.chromium import open_browser
 from helpers.page import expect, expect_notes
 from helpers.pointers import Phone
-from helpers.sound import SETUP, expect_pitch
+from helpers.sound import expect_pitch
 
 
 def key(phone, name):
@@ -137,4 +137,4 @@ def set_slider_in_company(phone):
 with open_browser() as browser:
     for play in [start_with_chord, waver_in_chords, tap_after_scrolling, rest_for_long,
                  scroll_from_nudge, stop_a_glide, set_slider_in_company, zoom_from_key]:
-        play(Phone(browser, 390, 844, SETUP + "history.scrollRestoration = 'manual'"))
+        play(Phone(browser, 390, 844, "history.scrollRestoration = 'manual'"))

@@ -32,11 +32,6 @@ AudioNode.prototype.connect = function (target, ...rest) {
   }
   return connectAny.call(this, target, ...rest)
 }
-window.mostAdded = () => {
-  const samples = new Float32Array(added.fftSize)
-  added.getFloatTimeDomainData(samples)
-  return Math.max(...samples.map(Math.abs))
-}
 """
 
 
@@ -44,7 +39,7 @@ def play_as_it_starts(browser):
     browser.load(DIFFERENCE)
     for letter in "sfhk":
         browser.key("keyDown", letter)
-    browser.wait_until("peak() > 0.2 && mostAdded() < 1e-5",
+    browser.wait_until("peak() > 0.2 && peak(added) < 1e-5",
                        "with the sliders where they start, a chord leaves as the limiter made it")
 
 

@@ -18,7 +18,7 @@ def listen(browser):
     browser.ask("slide('Volume', 100), slide('Echo', 100)")
     for letter in "asdfghjk":
         browser.key("keyDown", letter)
-    browser.wait_until("0.1 < peak() && peak() < 1", "eight notes sound without clipping")
+    browser.wait_until("0.1 < peak() && peak() < 1", "eight notes sound at full volume")
     browser.ask("slide('Volume', 0)")
     browser.wait_until("peak() < 1e-5", "the volume slider silences them")
     for letter in "asdfghjk":

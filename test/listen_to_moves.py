@@ -4,23 +4,10 @@ import sys
 
 sys.dont_write_bytecode = True
 from helpers.chromium import open_browser
-from helpers.sound import SETUP, expect_pitch, expect_silence, fall_silent
+from helpers.sound import expect_pitch, expect_silence, fall_silent
 
 # Neither A3 nor A4 has any sound in this band, so only a glide from one to the other fills it.
-BETWEEN = """
-window.shareBetween = () => {
-  synthEar.smoothingTimeConstant = 0
-  const decibels = new Float32Array(synthEar.frequencyBinCount)
-  synthEar.getFloatFrequencyData(decibels)
-  let between = 0, all = 0
-  decibels.forEach((level, bin) => {
-    const hertz = bin * synthEar.context.sampleRate / synthEar.fftSize, power = 10 ** (level / 10)
-    all += power
-    if (290 < hertz && hertz < 370) between += power
-  })
-  return between / all
-}
-"""
+SHARE_BETWEEN = "shareOfPower(synthEar, hertz => 290 < hertz && hertz < 370)"
 
 
 def press_key(browser, letter):
@@ -29,13 +16,13 @@ def press_key(browser, letter):
 
 
 with open_browser() as browser:
-    browser.load(SETUP + BETWEEN)
+    browser.load()
     browser.ask("slide('Ripples last', 4000)")
     browser.key("keyDown", "h")
     browser.wait_until("peak() > 0.003", "a note sounds")
     expect_pitch(browser, 220, "A3 starts at 220")
-    browser.wait_until("shareBetween() < 0.001", "it has no sound from 290 to 370")
-    browser.ask("setInterval(() => window.hasGlided ||= shareBetween() > 0.05, 50)")
+    browser.wait_until(f"{SHARE_BETWEEN} < 0.001", "it has no sound from 290 to 370")
+    browser.ask(f"setInterval(() => window.hasGlided ||= {SHARE_BETWEEN} > 0.05, 50)")
     press_key(browser, "v")
     browser.wait_until("window.hasGlided", "V takes it through those pitches")
     expect_pitch(browser, 440, "it ends at 440")

@@ -4,11 +4,11 @@ import sys
 
 sys.dont_write_bytecode = True
 from helpers.chromium import open_browser
-from helpers.sound import SETUP, expect_pitch, expect_silence, fall_silent
+from helpers.sound import expect_pitch, expect_silence, fall_silent
 
 with open_browser() as browser:
     d3 = 440 * 2 ** (-19 / 12)
-    browser.load(SETUP)
+    browser.load()
     browser.ask("slide('Ripples last', 4000)")
     browser.key("keyDown", "f")
     browser.wait_until("peak() > 0.003", "a note sounds")

@@ -1,50 +1,7 @@
-"""Opens the built page in Chromium, and taps its sound."""
+"""Opens the built page in Chromium, with page.js and sound.js running in it."""
 import contextlib, functools, http.server, json, os, pathlib, shutil, subprocess, sys, tempfile, threading, time
 
-PAGE = pathlib.Path(__file__).with_name("page.js").read_text()
-
-# This runs before the page, and copies whatever is sent to the loudspeakers into an analyser.
-TAP = """
-// The farthest from 0 that any sample of either channel has been.
-window.highest = 0
-const connect = AudioNode.prototype.connect
-AudioNode.prototype.connect = function (target, ...rest) {
-  if (target instanceof AudioDestinationNode) {
-    window.ear = new AnalyserNode(this.context, { fftSize: 32768, smoothingTimeConstant: 0 })
-    connect.call(this, ear)
-
-    // An analyser mixes its channels, which would hide a peak that's in only one of them.
-    const splitter = connect.call(this, new ChannelSplitterNode(this.context, { numberOfOutputs: 2 }))
-    for (const channel of [0, 1]) {
-      const side = connect.call(splitter, new AnalyserNode(this.context, { fftSize: 32768 }), channel)
-      const samples = new Float32Array(side.fftSize)
-      setInterval(() => {
-        side.getFloatTimeDomainData(samples)
-        highest = samples.reduce((most, level) => Math.max(most, Math.abs(level)), highest)
-      }, 200)
-    }
-  }
-  return connect.call(this, target, ...rest)
-}
-window.peak = () => {
-  if (!window.ear) return 0
-  const samples = new Float32Array(ear.fftSize)
-  ear.getFloatTimeDomainData(samples)
-  return Math.max(...samples.map(Math.abs))
-}
-window.shareAtMultiplesOf = (...pitches) => {
-  const decibels = new Float32Array(ear.frequencyBinCount)
-  ear.getFloatFrequencyData(decibels)
-  let near = 0, all = 0
-  decibels.forEach((level, bin) => {
-    const hertz = bin * ear.context.sampleRate / ear.fftSize, power = 10 ** (level / 10)
-    all += power
-    const isNear = pitch => hertz > pitch / 2 && Math.abs(hertz - Math.round(hertz / pitch) * pitch) < 10
-    if (pitches.some(isNear)) near += power
-  })
-  return near / all
-}
-"""
+IN_PAGE = ";".join(pathlib.Path(__file__).with_name(name).read_text() for name in ["page.js", "sound.js"])
 
 
 class Browser:
@@ -112,7 +69,7 @@ class Browser:
         """Loads the page afresh, and runs `setup` before it."""
         self.expect_no_clipping()
         self.call("Page.enable")
-        script = self.call("Page.addScriptToEvaluateOnNewDocument", source=f"{PAGE};{TAP};{setup}")
+        script = self.call("Page.addScriptToEvaluateOnNewDocument", source=f"{IN_PAGE};{setup}")
         self.ask("window.isStale = true")
         self.call("Page.navigate", url=self.address)
         self.wait_until("!window.isStale && !!document.querySelector('.piano')", "the page loads")

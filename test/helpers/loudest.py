@@ -1,4 +1,4 @@
-"""Plays the built page as loudly as a person can, for the scripts that check it doesn't clip."""
+"""Plays the page as loudly as a person can, for the scripts that check it doesn't clip."""
 import sys, time
 
 from .pointers import Mouse

@@ -1,4 +1,4 @@
-"""Touches the ends of the built page's arms, for the scripts that check what such a touch reaches."""
+"""Touches the ends of the arms, for the scripts that check what such a touch reaches."""
 import sys
 
 from .page import expect, let_arms_rest
