@@ -4,7 +4,7 @@ import random, sys, time
 
 sys.dont_write_bytecode = True
 from helpers.chromium import open_browser
-from helpers.page import expect, expect_notes
+from helpers.page import expect, expect_notes, let_arms_rest
 from helpers.pointers import Phone
 from helpers.sound import expect_pitch
 
@@ -134,7 +134,25 @@ def set_slider_in_company(phone):
     expect_concert_a(phone, 466, "a drag that the browser turns into a scroll is taken back")
 
 
+def drag_beside_pinch(phone):
+    let_arms_rest(phone.browser)
+    phone.ask("slide('Ripples last', 2400), press('Pinch'), control('Ripples last').scrollIntoView(false)")
+    phone.settle()
+    phone.put(*phone.weight_at(4, 36))
+
+    # Its thumb is at 2400, on the way from 400 to 4000.
+    phone.put(*phone.point_on("Ripples last", across=2000 / 3600), finger=2)
+    phone.slide(60, 0, finger=2)
+    phone.lift(2)
+    phone.settle()
+    expect(phone.ask("[control('Ripples last').value > 3000, visualViewport.scale, knots()]"), [True, 1, []],
+           "a finger drags a slider while another pinches an arm, and the page doesn't zoom")
+    phone.slide(50, 0)
+    phone.browser.wait_until("knots().join() == 'Tug apart arms 4 and 5'", "the pinch still has its arm")
+    phone.lift()
+
+
 with open_browser() as browser:
     for play in [start_with_chord, waver_in_chords, tap_after_scrolling, rest_for_long,
-                 scroll_from_nudge, stop_a_glide, set_slider_in_company, zoom_from_key]:
+                 scroll_from_nudge, stop_a_glide, set_slider_in_company, drag_beside_pinch, zoom_from_key]:
         play(Phone(browser, 390, 844, "history.scrollRestoration = 'manual'"))
