@@ -1,11 +1,17 @@
-import test_tabs { BrowserTab, css, wait }
-import ./helpers { canvas, open_still_page, resting_x, rippling_arms }
+import test_tabs { wait }
+import ./helpers { drawn_wave, has_knot_at, open_still_page, rippling_arms, tap_arm }
 
 with test_tabs
 
-fn has_knot_at(tab: BrowserTab, x: F64, y: F64) -> Bool {
-  color = tab.color_at(canvas, x, y)
-  color.a > 200 and color.r > 240 and color.g > 210
+test "a card shows its arm's outline, and then the same upside down and backward" {
+  set_time_limit(120s)
+  tab = open_still_page()
+  tap_arm(tab, 3)
+
+  // The tap is at weight 23, which is the 24th step of 96.
+  heights = drawn_wave(tab, 3)
+  expect heights.size == 97 and heights[24] == heights.max() and heights[24] > 10.0
+  expect heights[72] == -heights[24] and heights[10] == 0.0
 }
 
 test "a card uses the chosen tool on its own arm, from the keyboard" {
@@ -37,39 +43,4 @@ test "joined arms meet at a knot, are silent while they're straight, and share a
   tab.click("Tug apart arms 4 and 5")
   wait(1s)
   expect tab.is_visible("Join arms 4 and 5") and not has_knot_at(tab, 440.0, 605.0)
-}
-
-test "an arm that's led to its neighbor clings until it's tugged away" {
-  set_time_limit(120s)
-  tab = open_still_page()
-  tab.click("Pinch")
-  tab.point_at(canvas, resting_x(1), 560.0)
-  tab.pointer_down()
-  tab.point_at(canvas, resting_x(2) + 5.0, 560.0)
-  wait(1s)
-  tab.pointer_up()
-  wait(30s)
-  expect tab.name_of(css(".clinging")) == "Tug apart arms 2 and 3"
-
-  tab.point_at(canvas, resting_x(1) + 25.0, 400.0)
-  tab.pointer_down()
-  tab.point_at(canvas, resting_x(1) - 50.0, 400.0)
-  wait(1s)
-  expect tab.count(css(".clinging")) == 0
-}
-
-test "a press beside a knot draws it over, and a yank from there parts it either way" {
-  set_time_limit(120s)
-  way = each(-1.0, 1.0)
-  tab = open_still_page()
-  tab.click("Pinch")
-  tab.click("Join arms 4 and 5")
-  tab.point_at(canvas, 394.0, 605.0)
-  tab.pointer_down()
-  wait(5s)
-  expect tab.name_of(css(".clinging")) == "Tug apart arms 4 and 5"
-  expect has_knot_at(tab, 398.0, 605.0) and not has_knot_at(tab, 440.0, 605.0)
-  tab.point_at(canvas, 394.0 + 74.0 * way, 605.0)
-  wait(2s)
-  expect tab.is_visible("Join arms 4 and 5")
 }

@@ -33,6 +33,8 @@ pub fn open_still_page() -> BrowserTab {
 // In the tests' window the canvas is 880 by 800, so the arms hang 92.6 apart about x = 440.
 pub fn resting_x(index: Int) -> F64 { 440.0 + (F64(index) - 3.5) * 880.0 / 9.5 }
 
+pub fn hint(tab: BrowserTab) -> Text { tab.texts(css(".hint p")).join("") }
+
 // What each arm's card says, such as "D3 147 Hz", "next" or "free".
 pub fn owners(tab: BrowserTab) -> List<Text> { tab.texts(css(".cards .owner")) }
 
@@ -60,6 +62,11 @@ pub fn drawn_wave(tab: BrowserTab, index: Int) -> List<F64> {
 // The arms whose cards show anything but a flat line.
 pub fn rippling_arms(tab: BrowserTab) -> List<Int> {
   [0, 1, 2, 3, 4, 5, 6, 7].filter(index => drawn_wave(tab, index).any(height => height != 0.0))
+}
+
+pub fn has_knot_at(tab: BrowserTab, x: F64, y: F64) -> Bool {
+  color = tab.color_at(canvas, x, y)
+  color.a > 200 and color.r > 240 and color.g > 210
 }
 
 // Taps the left side of an arm, about halfway down.
