@@ -1,5 +1,5 @@
 import test_tabs { BrowserTab, css, wait }
-import ./helpers { canvas, held_notes, open_page, open_phone, open_still_page, rippling_arms }
+import ./helpers { canvas, held_notes, open_page, open_phone, open_still_page, rippling_arms, rows }
 
 with test_tabs
 
@@ -87,8 +87,7 @@ test "a phone can be tuned by touch alone, and nothing is cut off" {
   tab.finger_down("Nudge D3", 40.0, 12.0)
   tab.finger_move("Nudge D3", -10.0, 12.0)
   tab.finger_up()
-  rows = tab.texts(css(".held-list tbody tr"))
-  expect rows[1] == "D3 15/8 −50¢ 142.01" and rows[6] == "D♯4 1/1 +1¢ 312.01"
+  expect rows(tab)[1] == "D3 15/8 −50¢ 142.01" and rows(tab)[6] == "D♯4 1/1 +1¢ 312.01"
 
   tab.press("shift+a")
   for part in ["html", ".setting", ".choices label", ".held-list", ".held-list td", ".cents"] {

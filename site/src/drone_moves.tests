@@ -1,8 +1,8 @@
 // Drone down and Drone up, and the keys C and V.
-import test_tabs { BrowserTab, css, open_tab, wait }
+import test_tabs { BrowserTab, css, wait }
 import ./helpers {
-  arms, drawn_wave, held_notes, open_page, open_still_page, owners, rippling_arms, rows,
-  tuning_shown,
+  arms, expect_no_ripple_disturbed, held_notes, open_page, open_still_page, owners, rippling_arms,
+  rows, tuning_shown,
 }
 
 with test_tabs
@@ -141,18 +141,6 @@ test "the buttons work by keyboard, and the letters still play once one has disa
 
 test "a squid whose drone is moved ripples just as one that's left alone" {
   set_time_limit(120s)
-  tabs = [open_tab("/"), open_tab("/", browser: "other")]
-  for tab in tabs {
-    tab.set_frame_rate(2)
-    for button in ["D3", "F3", "Join arms 4 and 5"] { tab.click(button) }
-  }
-
-  for button in ["Drone down", "Drone up", "Drone up"] {
-    tabs[0].click(button)
-    wait(500ms)
-  }
-
-  expect arms_of(tabs[0], ["D4", "F4"]) == arms_of(tabs[1], ["D3", "F3"])
-  expect rippling_arms(tabs[0]).size == 8 and tabs[0].is_visible("Tug apart arms 4 and 5")
-  for arm in 0..8 { expect drawn_wave(tabs[0], arm) == drawn_wave(tabs[1], arm) }
+  (moved, left_alone) = expect_no_ripple_disturbed(["Drone down", "Drone up", "Drone up"])
+  expect arms_of(moved, ["D4", "F4"]) == arms_of(left_alone, ["D3", "F3"])
 }

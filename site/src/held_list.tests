@@ -1,7 +1,7 @@
-import test_tabs { css, open_tab, wait }
+import test_tabs { css, wait }
 import ./helpers {
-  arms, drawn_wave, held_notes, open_page, open_still_page, owners, rippling_arms, rows,
-  tuning_shown,
+  arms, expect_no_ripple_disturbed, held_notes, open_page, open_still_page, owners, rippling_arms,
+  rows, tuning_shown,
 }
 
 with test_tabs
@@ -144,20 +144,9 @@ test "the list follows each change while a still arm stays still" {
 
 test "a squid that's tuned and nudged ripples just as one that's left alone" {
   set_time_limit(120s)
-  tabs = [open_tab("/"), open_tab("/", browser: "other")]
-  for tab in tabs {
-    tab.set_frame_rate(2)
-    for button in ["D3", "F3", "Join arms 4 and 5"] { tab.click(button) }
-  }
-
-  for button in ["Pure", "G", "Lower concert A", "Nudge F3 up", "Nudge D3 down"] {
-    tabs[0].click(button)
-    wait(500ms)
-  }
-
-  expect rows(tabs[0]) != rows(tabs[1]) and arms(tabs[0]) == arms(tabs[1])
-  expect rippling_arms(tabs[0]).size == 8 and tabs[0].is_visible("Tug apart arms 4 and 5")
-  for arm in 0..8 { expect drawn_wave(tabs[0], arm) == drawn_wave(tabs[1], arm) }
+  (tuned, left_alone) =
+    expect_no_ripple_disturbed(["Pure", "G", "Lower concert A", "Nudge F3 up", "Nudge D3 down"])
+  expect rows(tuned) != rows(left_alone) and arms(tuned) == arms(left_alone)
 }
 
 test "the focus stays with a moved note, and not with the one that takes its name" {

@@ -85,3 +85,25 @@ pub fn tuning_shown(tab: BrowserTab) -> Text {
   chosen = [css("[name=scale]:checked"), css("[name=root]:checked")].map(it => tab.name_of(it))
   (chosen + tab.texts(css(".concert-a"))).join(", ")
 }
+
+// Opens two pages with D3, F3 and a knot, and presses these buttons on just the first. Both squids
+// have to go on rippling alike. It returns that page, and then the one that was left alone.
+pub fn expect_no_ripple_disturbed(buttons: [Str]) -> (BrowserTab, BrowserTab) {
+  (played, left_alone) = (open_tab("/"), open_tab("/", browser: "other"))
+  for tab in [played, left_alone] {
+    tab.set_frame_rate(2)
+    for button in ["D3", "F3", "Join arms 4 and 5"] { tab.click(button) }
+  }
+
+  for button in buttons {
+    played.click(button)
+    wait(500ms)
+  }
+
+  expect rippling_arms(played).size == 8 and played.is_visible("Tug apart arms 4 and 5")
+  for arm in 0..8 {
+    expect drawn_wave(played, arm) == drawn_wave(left_alone, arm)
+  }
+
+  (played, left_alone)
+}
