@@ -8,10 +8,10 @@ const area = Stage { width: 950.0, height: 800.0 }
 // Presses at the first point, and takes `seconds` to reach each of the others.
 fn gesture(tool: Tool, path: [(F64, F64)], seconds: F64 = 0.1) -> Squid {
   var animal = Squid()
-  var finger = Hand(tool, Point { x: path[0].0, y: path[0].1 }, 0.0)
-  finger.press(edit animal, area)
+  var hand = Hand(tool, Point { x: path[0].0, y: path[0].1 }, 0.0)
+  hand.press(edit animal, area)
   for i in 1..path.size {
-    finger.move(edit animal, area, Point { x: path[i].0, y: path[i].1 }, F64(i) * seconds)
+    hand.move(edit animal, area, Point { x: path[i].0, y: path[i].1 }, F64(i) * seconds)
   }
 
   animal
@@ -64,25 +64,25 @@ test "a quick rub reaches every weight on its way" {
 }
 
 test "a pinch keeps its weight under a hand that has stopped" {
-  var animal = Squid(), finger = Hand(:pinch, Point { x: 425.0, y: 455.0 }, 0.0)
-  finger.press(edit animal, area)
-  finger.move(edit animal, area, Point { x: 475.0, y: 600.0 }, 0.1)
+  var animal = Squid(), hand = Hand(:pinch, Point { x: 425.0, y: 455.0 }, 0.0)
+  hand.press(edit animal, area)
+  hand.move(edit animal, area, Point { x: 475.0, y: 600.0 }, 0.1)
   for _ in 0..1000 {
-    finger.keep_hold(edit animal, area)
+    hand.keep_hold(edit animal, area)
     animal.tick(1500)
   }
 
   expect (animal.places(3)[20] - gap * 7 / 2).abs() < gap / 50
 }
 
-type Finger = Int where 0 <= it < 3
+type HandId = Int where 0 <= it < 3
 type Percent = Int where 0 <= it <= 100
 
 // A point is in percent of the stage's width and height.
 type Move =
-  | press(Finger, Tool, Percent, Percent)
-  | slide(Finger, Percent, Percent)
-  | lift(Finger)
+  | press(HandId, Tool, Percent, Percent)
+  | slide(HandId, Percent, Percent)
+  | lift(HandId)
   | join(Pair)
   | tug(Pair)
 
@@ -104,25 +104,25 @@ test "whatever three fingers do at once, knots are drawn closed, and the squid c
 ) {
   set_time_limit(120s)
   stage = if is_phone { Stage { width: 360.0, height: 420.0 } } else { area }
-  var animal = Squid(), fingers = Map<Finger, Hand>()
+  var animal = Squid(), hands = Map<HandId, Hand>()
   for order, move in moves {
     seconds = F64(order) / 10.0
     match move {
       :press(id, tool, across, down) => {
-        var finger = Hand(tool, point_in(stage, across, down), seconds)
-        finger.press(edit animal, stage)
-        fingers[id] = finger
+        var hand = Hand(tool, point_in(stage, across, down), seconds)
+        hand.press(edit animal, stage)
+        hands[id] = hand
       }
-      :slide(id, across, down) => if edit fingers.get(id) is some(finger) {
-        finger.move(edit animal, stage, point_in(stage, across, down), seconds)
+      :slide(id, across, down) => if edit hands.get(id) is some(hand) {
+        hand.move(edit animal, stage, point_in(stage, across, down), seconds)
       }
-      :lift(id) => _ = fingers.swap_remove(id)
+      :lift(id) => _ = hands.swap_remove(id)
       :join(pair) => animal.join(pair)
       :tug(pair) => animal.tug(pair)
     }
 
     for _ in 0..10 {
-      for _, edit finger in fingers { finger.keep_hold(edit animal, stage) }
+      for _, edit hand in hands { hand.keep_hold(edit animal, stage) }
       contacts = copy animal.contacts
       animal.tick(400)
       for pair, contact in contacts {
@@ -136,13 +136,13 @@ test "whatever three fingers do at once, knots are drawn closed, and the squid c
 }
 
 // Moves a flicking hand steadily to `x`, as time passes, and counts the flicks that each arm gets.
-fn flicks_on_way(edit animal: Squid, edit finger: Hand, x: F64, ticks: Int) -> [Int; arm_count] {
-  from = copy finger.at
+fn flicks_on_way(edit animal: Squid, edit hand: Hand, x: F64, ticks: Int) -> [Int; arm_count] {
+  from = copy hand.at
   var flicks = [0; arm_count]
   for tick in 1..=ticks {
     before = copy animal.arms
     to = Point { x: from.x + (x - from.x) * F64(tick) / F64(ticks), y: from.y }
-    finger.move(edit animal, area, to, finger.time + 0.01)
+    hand.move(edit animal, area, to, hand.time + 0.01)
     for index, limb in animal.arms {
       if limb != before[index] { flicks[index] += 1 }
     }
@@ -154,9 +154,9 @@ fn flicks_on_way(edit animal: Squid, edit finger: Hand, x: F64, ticks: Int) -> [
 }
 
 test "a sweep across two clinging arms flicks each of them once" {
-  var animal = Squid(), finger = Hand(:flick, Point { x: 10.0, y: 680.0 }, 0.0)
+  var animal = Squid(), hand = Hand(:flick, Point { x: 10.0, y: 680.0 }, 0.0)
   animal.join(3)
-  expect flicks_on_way(edit animal, edit finger, 940.0, 232) == [1; arm_count]
+  expect flicks_on_way(edit animal, edit hand, 940.0, 232) == [1; arm_count]
 }
 
 // Every arm hangs past these heights.
@@ -181,43 +181,43 @@ test "a sweep across the stage flicks each arm just once, however they ripple an
   }
 
   (from, to) = if is_rightward { (-200.0, 1150.0) } else { (1150.0, -200.0) }
-  var finger = Hand(:flick, Point { x: from, y: F64(height) }, 0.0)
-  expect flicks_on_way(edit animal, edit finger, to, ticks) == [1; arm_count]
+  var hand = Hand(:flick, Point { x: from, y: F64(height) }, 0.0)
+  expect flicks_on_way(edit animal, edit hand, to, ticks) == [1; arm_count]
 }
 
 test "a hand that goes back, across the arms or over their tops, flicks each one again" {
   (height, on_way_back) = each((455.0, 1), (100.0, 0))
-  var animal = Squid(), finger = Hand(:flick, Point { x: 10.0, y: 455.0 }, 0.0)
-  _ = flicks_on_way(edit animal, edit finger, 940.0, 50)
-  finger.move(edit animal, area, Point { x: 940.0, y: height }, finger.time)
-  expect flicks_on_way(edit animal, edit finger, 10.0, 50) == [on_way_back; arm_count]
-  finger.move(edit animal, area, Point { x: 10.0, y: 455.0 }, finger.time)
-  expect flicks_on_way(edit animal, edit finger, 940.0, 50) == [1; arm_count]
+  var animal = Squid(), hand = Hand(:flick, Point { x: 10.0, y: 455.0 }, 0.0)
+  _ = flicks_on_way(edit animal, edit hand, 940.0, 50)
+  hand.move(edit animal, area, Point { x: 940.0, y: height }, hand.time)
+  expect flicks_on_way(edit animal, edit hand, 10.0, 50) == [on_way_back; arm_count]
+  hand.move(edit animal, area, Point { x: 10.0, y: 455.0 }, hand.time)
+  expect flicks_on_way(edit animal, edit hand, 940.0, 50) == [1; arm_count]
 }
 
 test "a slow sweep flicks an arm that swings to meet it" {
-  var animal = Squid(), finger = Hand(:flick, Point { x: 10.0, y: 450.0 }, 0.0)
+  var animal = Squid(), hand = Hand(:flick, Point { x: 10.0, y: 450.0 }, 0.0)
   for index in 0..arm_count { touches.flick(edit animal.arms[index], 10 + 4 * index, 1.0) }
   animal.leave_alone(300, 2400)
-  expect flicks_on_way(edit animal, edit finger, 940.0, 930) == [1; arm_count]
+  expect flicks_on_way(edit animal, edit hand, 940.0, 930) == [1; arm_count]
 }
 
 test "a finger that only trembles doesn't flick the arm that swings past it" {
-  var animal = flicked(3, 20, 1.0), finger = Hand(:flick, Point { x: 428.0, y: 600.0 }, 0.0)
+  var animal = flicked(3, 20, 1.0), hand = Hand(:flick, Point { x: 428.0, y: 600.0 }, 0.0)
   for tick in 0..2000 {
     before = copy animal.arms
-    finger.move(edit animal, area, Point { x: 428.0 + F64(tick % 2), y: 600.0 }, F64(tick) / 100.0)
+    hand.move(edit animal, area, Point { x: 428.0 + F64(tick % 2), y: 600.0 }, F64(tick) / 100.0)
     expect animal.arms == before
     animal.tick(2400)
   }
 }
 
 test "a stroking finger that wavers midway between two weights adds nothing" {
-  var animal = Squid(), finger = Hand(:stroke, Point { x: 425.0, y: 459.0 }, 0.0)
-  finger.press(edit animal, area)
+  var animal = Squid(), hand = Hand(:stroke, Point { x: 425.0, y: 459.0 }, 0.0)
+  hand.press(edit animal, area)
   pressed = copy animal
   for step in 1..=300 {
-    finger.move(edit animal, area, Point { x: 425.0, y: 459.0 + F64(step % 2) }, F64(step) / 5.0)
+    hand.move(edit animal, area, Point { x: 425.0, y: 459.0 + F64(step % 2) }, F64(step) / 5.0)
     expect animal == pressed
   }
 }
@@ -237,14 +237,14 @@ test "a hand that came to rest, anywhere and from any side, adds nothing while i
   stage = if is_phone { Stage { width: 320.0, height: 307.0 } } else { area }
   rest = Point { x: stage.elbow(3).x, y: stage.height * (0.33 + 0.0037 * F64(height)) }
   from = Point { x: rest.x - 5.0 * F64(arrival.0), y: rest.y - 5.0 * F64(arrival.1) }
-  var animal = Squid(), finger = Hand(if is_stroke { :stroke } else { :flick }, from, 0.0)
-  finger.press(edit animal, stage)
-  finger.move(edit animal, stage, rest, 0.1)
+  var animal = Squid(), hand = Hand(if is_stroke { :stroke } else { :flick }, from, 0.0)
+  hand.press(edit animal, stage)
+  hand.move(edit animal, stage, rest, 0.1)
   for step, (across, down) in wavers {
     animal.leave_alone(20, 2400)
     before = copy animal
     to = Point { x: rest.x + F64(across) / 2.0, y: rest.y + F64(down) / 2.0 }
-    finger.move(edit animal, stage, to, 0.3 + F64(step) / 5.0)
+    hand.move(edit animal, stage, to, 0.3 + F64(step) / 5.0)
     expect animal == before
   }
 }
@@ -260,11 +260,11 @@ test "a stroke of a pixel at a time combs what a quick one does, however slowly 
 ) {
   (top, way) = (F64(min(height, 640)), if is_downward { 1.0 } else { -1.0 })
   from = Point { x: 425.0, y: if is_downward { top } else { top + 60.0 } }
-  var animal = Squid(), finger = Hand(:stroke, from, 0.0), seconds = 0.0
-  finger.press(edit animal, area)
+  var animal = Squid(), hand = Hand(:stroke, from, 0.0), seconds = 0.0
+  hand.press(edit animal, area)
   for pixels in 1..=60 {
     seconds += F64(delays[pixels % delays.size]) / 100.0
-    finger.move(edit animal, area, Point { x: from.x, y: from.y + way * F64(pixels) }, seconds)
+    hand.move(edit animal, area, Point { x: from.x, y: from.y + way * F64(pixels) }, seconds)
   }
 
   // Its last four pixels may have been a waver.
@@ -274,23 +274,23 @@ test "a stroke of a pixel at a time combs what a quick one does, however slowly 
 }
 
 // Moves a pinching hand steadily to `x`, as time passes.
-fn draw_to(edit animal: Squid, edit finger: Hand, x: F64, ticks: Int) {
-  from = copy finger.at
+fn draw_to(edit animal: Squid, edit hand: Hand, x: F64, ticks: Int) {
+  from = copy hand.at
   for tick in 1..=ticks {
     to = Point { x: from.x + (x - from.x) * F64(tick) / F64(ticks), y: from.y }
-    finger.move(edit animal, area, to, 0.0)
-    finger.keep_hold(edit animal, area)
+    hand.move(edit animal, area, to, 0.0)
+    hand.keep_hold(edit animal, area)
     animal.tick(2400)
   }
 }
 
 fn pinching(edit animal: Squid, spot: Spot) -> Hand {
-  var finger = Hand(:pinch, area.point_of(animal, spot), 0.0)
-  finger.press(edit animal, area)
+  var hand = Hand(:pinch, area.point_of(animal, spot), 0.0)
+  hand.press(edit animal, area)
 
   // At a knot, the other arm is just as near.
-  finger.spot = spot
-  finger
+  hand.spot = spot
+  hand
 }
 
 fn tugged_apart(pair: Pair) -> Squid {
@@ -303,9 +303,9 @@ fn tugged_apart(pair: Pair) -> Squid {
 
 test "arms that were tugged apart cling again when they're led together gently" {
   var animal = tugged_apart(3)
-  var finger = pinching(edit animal, Spot { arm: 3, weight: 30 })
-  draw_to(edit animal, edit finger, 535.0, 200)
-  draw_to(edit animal, edit finger, 535.0, 1000)
+  var hand = pinching(edit animal, Spot { arm: 3, weight: 30 })
+  draw_to(edit animal, edit hand, 535.0, 200)
+  draw_to(edit animal, edit hand, 535.0, 1000)
   expect animal.is_clinging(3)
 }
 
@@ -320,23 +320,23 @@ test "at any pace, leading either arm to the other undoes a tug" (
   set_time_limit(120s)
   (led, other) = if is_rightward { (pair, pair + 1) } else { (pair + 1, pair) }
   var animal = tugged_apart(pair)
-  var finger = pinching(edit animal, Spot { arm: led, weight })
+  var hand = pinching(edit animal, Spot { arm: led, weight })
   x = area.elbow(other).x + if is_rightward { 10.0 } else { -10.0 }
-  draw_to(edit animal, edit finger, x, ticks)
-  draw_to(edit animal, edit finger, x, 200)
+  draw_to(edit animal, edit hand, x, ticks)
+  draw_to(edit animal, edit hand, x, 200)
   expect animal.is_clinging(pair)
 }
 
 test "one pinch can tug an arm away, keep it shy while it rests, and lead it back" {
   var animal = Squid()
   animal.join(3)
-  var finger = pinching(edit animal, Spot { arm: 3, weight: 30 })
+  var hand = pinching(edit animal, Spot { arm: 3, weight: 30 })
   for (x, ticks) in [(405.0, 5), (405.0, 100), (408.0, 5), (408.0, 100)] {
-    draw_to(edit animal, edit finger, x, ticks)
+    draw_to(edit animal, edit hand, x, ticks)
   }
 
   expect animal.contacts[3] is :shy(500..=600)
-  draw_to(edit animal, edit finger, 535.0, 300)
+  draw_to(edit animal, edit hand, 535.0, 300)
   expect animal.is_clinging(3)
 }
 
@@ -351,10 +351,10 @@ test "a trembling press beside a knot draws it over, and doesn't part it" {
   aside = each(-50.0, 50.0)
   var animal = knotted()
   knot = area.point_of(animal, Spot { arm: 3, weight: 36 })
-  var finger = Hand(:pinch, Point { x: knot.x + aside, y: knot.y }, 0.0)
-  finger.press(edit animal, area)
+  var hand = Hand(:pinch, Point { x: knot.x + aside, y: knot.y }, 0.0)
+  hand.press(edit animal, area)
   for tick in 0..500 {
-    draw_to(edit animal, edit finger, knot.x + aside + [0.0, 2.0, 0.0, -2.0][tick % 4], 1)
+    draw_to(edit animal, edit hand, knot.x + aside + [0.0, 2.0, 0.0, -2.0][tick % 4], 1)
     expect animal.is_clinging(3)
   }
 
@@ -366,10 +366,10 @@ test "a trembling press beside a knot draws it over, and doesn't part it" {
 test "a join that swings an arm from under a still hand holds" {
   weight = each(36, 46)
   var animal = Squid()
-  var finger = pinching(edit animal, Spot { arm: 3, weight })
-  draw_to(edit animal, edit finger, 425.0, 20)
+  var hand = pinching(edit animal, Spot { arm: 3, weight })
+  draw_to(edit animal, edit hand, 425.0, 20)
   animal.join(3)
-  draw_to(edit animal, edit finger, 425.0, 500)
+  draw_to(edit animal, edit hand, 425.0, 500)
   expect animal.contacts[3] == :clinging(36)
 }
 
@@ -382,7 +382,7 @@ test "hands that keep still never part two arms, whatever happens round them" (
   upsets: Upsets,
 ) {
   set_time_limit(120s)
-  var stage = area, animal = Squid(), fingers = List<Hand>()
+  var stage = area, animal = Squid(), hands = List<Hand>()
   for pair in 0..pair_count {
     if joined[pair] { animal.join(pair) }
   }
@@ -390,9 +390,9 @@ test "hands that keep still never part two arms, whatever happens round them" (
   for upset in upsets {
     match upset {
       :press(across, down) => {
-        var finger = Hand(:pinch, point_in(stage, across, down), 0.0)
-        finger.press(edit animal, stage)
-        fingers.push(finger)
+        var hand = Hand(:pinch, point_in(stage, across, down), 0.0)
+        hand.press(edit animal, stage)
+        hands.push(hand)
       }
       :join(pair) => animal.join(pair)
       :flick(index, weight, is_rightward) => {
@@ -403,10 +403,10 @@ test "hands that keep still never part two arms, whatever happens round them" (
 
     for tick in 0..30 {
       before = copy animal.contacts
-      for edit finger in fingers {
-        x = finger.at.x + if tick % 2 == 0 { 2.0 } else { -2.0 }
-        finger.move(edit animal, stage, Point { x, y: finger.at.y }, 0.0)
-        finger.keep_hold(edit animal, stage)
+      for edit hand in hands {
+        x = hand.at.x + if tick % 2 == 0 { 2.0 } else { -2.0 }
+        hand.move(edit animal, stage, Point { x, y: hand.at.y }, 0.0)
+        hand.keep_hold(edit animal, stage)
       }
 
       animal.tick(2400)
@@ -422,26 +422,26 @@ test "a move counts toward a tug for a second, if it's over a tenth of a gap and
     each((414.0, 99, true), (414.0, 100, false), (416.0, 1, false), (436.0, 1, false))
 
   var animal = Squid()
-  var finger = pinching(edit animal, Spot { arm: 3, weight: 36 })
-  draw_to(edit animal, edit finger, x, 1)
-  draw_to(edit animal, edit finger, x, ticks - 1)
+  var hand = pinching(edit animal, Spot { arm: 3, weight: 36 })
+  draw_to(edit animal, edit hand, x, 1)
+  draw_to(edit animal, edit hand, x, ticks - 1)
 
   // This swings the arm about half a gap to the right of the hand.
   animal.join(3)
-  finger.keep_hold(edit animal, area)
+  hand.keep_hold(edit animal, area)
   expect animal.is_clinging(3) != is_parted
 }
 
 // Moves a pinching hand by some gaps, and keeps it there for two seconds.
-fn move_by(edit animal: Squid, edit finger: Hand, gaps: F64, ticks: Int) {
-  x = finger.at.x + gaps * area.spacing()
-  draw_to(edit animal, edit finger, x, ticks)
-  draw_to(edit animal, edit finger, x, 200)
+fn move_by(edit animal: Squid, edit hand: Hand, gaps: F64, ticks: Int) {
+  x = hand.at.x + gaps * area.spacing()
+  draw_to(edit animal, edit hand, x, ticks)
+  draw_to(edit animal, edit hand, x, 200)
 }
 
 fn yank(edit animal: Squid, spot: Spot, way: F64) {
-  var finger = pinching(edit animal, spot)
-  move_by(edit animal, edit finger, 0.8 * way, 10)
+  var hand = pinching(edit animal, spot)
+  move_by(edit animal, edit hand, 0.8 * way, 10)
 }
 
 test "a yank at a knot, below it or just above it parts the arms either way" {
@@ -464,21 +464,21 @@ test "higher up, only a yank toward the arm's own side parts them" {
 test "a gentle pull at a knot draws both arms along, either way" {
   (index, way) = (each(3, 4), each(-1.0, 1.0))
   var animal = knotted()
-  var finger = pinching(edit animal, Spot { arm: index, weight: 36 })
-  move_by(edit animal, edit finger, 0.5 * way, 400)
+  var hand = pinching(edit animal, Spot { arm: index, weight: 36 })
+  move_by(edit animal, edit hand, 0.5 * way, 400)
   expect animal.contacts[3] == :clinging(36)
   for drawn in [3, 4] {
-    expect area.point_of(animal, Spot { arm: drawn, weight: 36 }).x.is_near(finger.at.x, 15.0)
+    expect area.point_of(animal, Spot { arm: drawn, weight: 36 }).x.is_near(hand.at.x, 15.0)
   }
 }
 
 test "leading one arm into another doesn't part them by overshooting" {
   var animal = Squid()
-  var finger = pinching(edit animal, Spot { arm: 3, weight: 40 })
-  draw_to(edit animal, edit finger, 535.0, 20)
-  draw_to(edit animal, edit finger, 535.0, 20)
+  var hand = pinching(edit animal, Spot { arm: 3, weight: 40 })
+  draw_to(edit animal, edit hand, 535.0, 20)
+  draw_to(edit animal, edit hand, 535.0, 20)
   knot = copy animal.contacts[3]
-  draw_to(edit animal, edit finger, 535.0, 1000)
+  draw_to(edit animal, edit hand, 535.0, 1000)
   expect knot is :clinging(_) and animal.contacts[3] == knot
 }
 
@@ -508,8 +508,8 @@ test "any knot that a pinch takes can be yanked apart, either way, and stays so"
     weight: min(knot + below_knot, 47),
   }
 
-  var finger = pinching(edit animal, spot)
-  move_by(edit animal, edit finger, if is_rightward { 0.8 } else { -0.8 }, ticks)
+  var hand = pinching(edit animal, spot)
+  move_by(edit animal, edit hand, if is_rightward { 0.8 } else { -0.8 }, ticks)
   expect animal.contacts[pair] is :shy(580..=600)
 }
 
@@ -580,11 +580,11 @@ test "a pinch parts just the arms that the rules say, whatever it and the links 
     if joined[pair - 3] { animal.join(pair) }
   }
 
-  var (finger, model) = grab(edit animal, Spot { arm: first.0, weight: first.1 })
+  var (hand, model) = grab(edit animal, Spot { arm: first.0, weight: first.1 })
   for step in steps {
     var pixels = 0, ticks = 0
     match step {
-      :grab(index, weight) => (finger, model) = grab(edit animal, Spot { arm: index, weight })
+      :grab(index, weight) => (hand, model) = grab(edit animal, Spot { arm: index, weight })
       :slide(pace, length) => (pixels, ticks) = (3 * pace, length)
       :rest(length) => ticks = length
       :link(pair) => {
@@ -599,15 +599,15 @@ test "a pinch parts just the arms that the rules say, whatever it and the links 
     }
 
     for _ in 0..ticks {
-      model.visits.push((finger.at.x, now))
+      model.visits.push((hand.at.x, now))
       if pixels != 0 {
-        finger.move(edit animal, area, Point { x: finger.at.x + F64(pixels), y: finger.at.y }, 0.0)
+        hand.move(edit animal, area, Point { x: hand.at.x + F64(pixels), y: hand.at.y }, 0.0)
       }
 
       before = copy animal
-      finger.keep_hold(edit animal, area)
+      hand.keep_hold(edit animal, area)
       for pair in 0..pair_count {
-        is_tug = model.tugs(before, pair, finger.at.x, now)
+        is_tug = model.tugs(before, pair, hand.at.x, now)
         expect animal.is_clinging(pair) == (before.is_clinging(pair) and not is_tug)
         if is_tug { model.older_knots[pair] = false }
       }
@@ -622,8 +622,8 @@ test "a pinch parts just the arms that the rules say, whatever it and the links 
 fn shortest_tug(spot: Spot, way: F64, ticks: Int) -> Int {
   for hundredths in 0..200 by 2 {
     var animal = knotted()
-    var finger = pinching(edit animal, spot)
-    draw_to(edit animal, edit finger, finger.at.x + way * F64(hundredths), ticks)
+    var hand = pinching(edit animal, spot)
+    draw_to(edit animal, edit hand, hand.at.x + way * F64(hundredths), ticks)
     if not animal.is_clinging(3) { return hundredths }
   }
 
@@ -639,15 +639,13 @@ test "a knot is about as easy to tug one way as the other" {
 
 test "two fingers can yank a knot's crossed tails away from each other" {
   var animal = knotted()
-  var fingers = [3, 4].map(index => pinching(edit animal, Spot { arm: index, weight: 46 }))
+  var hands = [3, 4].map(index => pinching(edit animal, Spot { arm: index, weight: 46 }))
   for tick in 0..200 {
-    for order, edit finger in fingers {
-      x = finger.at.x + if order == 0 { 8.0 } else { -8.0 }
-      if tick < 10 {
-        finger.move(edit animal, area, Point { x, y: finger.at.y }, 0.0)
-      }
+    for order, edit hand in hands {
+      x = hand.at.x + if order == 0 { 8.0 } else { -8.0 }
+      if tick < 10 { hand.move(edit animal, area, Point { x, y: hand.at.y }, 0.0) }
 
-      finger.keep_hold(edit animal, area)
+      hand.keep_hold(edit animal, area)
     }
 
     animal.tick(2400)
@@ -659,22 +657,22 @@ test "two fingers can yank a knot's crossed tails away from each other" {
 test "after a yank toward the other arm, a hand that has stopped or turned back leads it again" {
   (rest, back) = each((110, 0.0), (1, 15.0))
   var animal = knotted()
-  var finger = pinching(edit animal, Spot { arm: 3, weight: 36 })
+  var hand = pinching(edit animal, Spot { arm: 3, weight: 36 })
   for (x, ticks) in [(530.0, 5), (530.0, rest), (530.0 - back, 1), (533.0 - back, 1)] {
-    draw_to(edit animal, edit finger, x, ticks)
+    draw_to(edit animal, edit hand, x, ticks)
   }
 
   expect animal.contacts[3] is :shy(600..=800)
-  draw_to(edit animal, edit finger, 560.0, 10)
+  draw_to(edit animal, edit hand, 560.0, 10)
   expect animal.contacts[3] is not :shy(1..=800)
 }
 
 test "a pinch that has yanked a knot apart can lead the arms together, and overshoot" {
   var animal = knotted()
-  var finger = pinching(edit animal, Spot { arm: 3, weight: 36 })
-  for (gaps, ticks) in [(0.8, 10), (-1.3, 100)] { move_by(edit animal, edit finger, gaps, ticks) }
+  var hand = pinching(edit animal, Spot { arm: 3, weight: 36 })
+  for (gaps, ticks) in [(0.8, 10), (-1.3, 100)] { move_by(edit animal, edit hand, gaps, ticks) }
 
   expect not animal.is_clinging(3)
-  move_by(edit animal, edit finger, 1.5, 20)
+  move_by(edit animal, edit hand, 1.5, 20)
   expect animal.is_clinging(3)
 }
