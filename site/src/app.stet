@@ -24,7 +24,7 @@ view Page() {
     on.keydown={press(event)}
     on.keyup={player.key_up(event.code)}
     on.contextmenu={let_go_for_menu(event)}
-    on.mount={fingers.follow()}
+    on.mount={fingers.listen()}
   >
     <header>
       <h1>"The Squid’s Long Arms"</h1>

@@ -3,101 +3,104 @@
 //
 // This goes by touch events, since once one finger has scrolled, the rest get no pointer events.
 import browser
-import ./finger { Finger, Place }
+import ./slider_grip { Grip }
 import ./stage { Point }
+import ./track { Place, Track }
 
-// A finger's hold on a slider.
-data Grip {
-  slider: HTMLInputElement,
-  // What the slider said before the browser had its say.
-  kept: Text,
-  // What the browser would have set it to, which waits to see if this is a tap.
-  offered: Text? = none,
-  has_dragged: Bool = false,
-}
+// It has a grip if it landed on a slider.
+data Finger { track: Track, grip: Grip? }
 
-// The fingers that are down, and the sliders that some are on, by their touches' identifiers.
+// The fingers that are down, by their touches' identifiers, in the order in which they landed.
 var down = Map<Int, Finger>()
-var grips = Map<Int, Grip>()
 
 // Whether two have been down at once, since the screen was last clear.
 var are_several = false
 
-pub fn follow() {
+pub fn listen() {
   document.on_touchstart(event => land(event), capture: true, passive: false)
-  document.on_touchmove(event => move(event), passive: true)
-  document.on_touchend(event => lift(event), passive: false)
+  document.on_touchmove(event => {
+    mind_sliders(event)
+    follow(event)
+  }, passive: true)
+
+  document.on_touchend(event => {
+    mind_sliders(event)
+    follow(event)
+    finish_taps(event)
+    forget(event)
+  }, passive: false)
+
   document.on_touchcancel(event => forget(event), passive: true)
   document.on_input(event => hold_back(event), capture: true)
-
-  // This is how the browser says that it's taking over to scroll. It says so of several fingers at
-  // their slightest waver, so their taps are judged only by how far they and the page move.
-  document.on_pointercancel(_ => {
-    for _, edit taken in @down {
-      if not @are_several or taken.course == :drag { taken.scroll() }
-    }
-  })
+  document.on_pointercancel(_ => give_way_to_scroll())
 
   // A long press isn't a tap.
   document.on_contextmenu(_ => {
-    for _, edit resting in @down { resting.rest() }
+    for _, edit finger in @down { finger.track.rule_out_tap() }
   })
 }
 
-pub fn press_nothing(touch: Touch) {
-  if edit @down.get(touch.identifier) is some(busy) { busy.rest() }
+pub fn rule_out_tap(touch: Touch) {
+  if edit @down.get(touch.identifier) is some(finger) { finger.track.rule_out_tap() }
 }
 
 fn land(event: TouchEvent) {
   @are_several = event.touches.size > 1
   for touch in touches_of(event) {
-    var landing = Finger(place_of(touch))
+    @down[touch.identifier] = Finger { track: Track(place_of(touch)), grip: Grip.of(touch) }
 
     // A first touch can't be canceled if it stops a page that's still gliding from a swipe.
-    if not @are_several and not event.cancelable { landing.rest() }
-    @down[touch.identifier] = landing
-    if touch.target.as<HTMLInputElement>() is some(slider) and slider.matches("[type=range]") {
-      @grips[touch.identifier] = Grip { slider, kept: slider.value }
-    } else {
-      @grips.swap_remove(touch.identifier)
-    }
+    if not @are_several and not event.cancelable { rule_out_tap(touch) }
   }
 }
 
 // This looks at every finger, since the page may have moved under one that has kept still.
-fn move(event: TouchEvent) {
-  for touch in event.touches + event.changed_touches {
-    edit moving = @down.get(touch.identifier) else continue
-    moving.move(place_of(touch))
-    edit grip = @grips.get(touch.identifier) else continue
-    if not grip.has_dragged {
-      grip.kept = grip.slider.value
-      grip.has_dragged = moving.course == :drag
-    } else if moving.course == :scroll {
-      // The browser has made a scroll of what began like a drag.
-      grip.has_dragged = false
-      set(grip.slider, grip.kept)
+fn follow(event: TouchEvent) {
+  for touch in all_touches(event) {
+    if edit @down.get(touch.identifier) is some(finger) { finger.track.move(place_of(touch)) }
+  }
+}
+
+// A browser cancels its pointers as it takes over to scroll. It does so for several fingers at
+// their slightest waver, so their taps are judged only by how far they and the page move.
+fn give_way_to_scroll() {
+  for _, edit finger in @down {
+    if not @are_several or finger.track.course == :drag { finger.track.scroll() }
+  }
+}
+
+// Notes each slider's value until a drag begins, and goes back to that if the drag is overruled.
+fn mind_sliders(event: TouchEvent) {
+  for touch in all_touches(event) {
+    edit finger = @down.get(touch.identifier) else continue
+    edit grip = finger.grip else continue
+    match finger.track.course {
+      :tap | :no_tap | :scroll => grip.keep_value()
+      :drag => {}
+      :overruled_drag => {
+        finger.track.take_back_drag()
+        grip.restore_value()
+      }
     }
   }
 }
 
 // This comes between the browser's moving a slider and the page's hearing of it.
-fn hold_back(event: Event) {
-  if not event.is_trusted { return }
-  for _, edit grip in @grips {
-    if grip.has_dragged or not grip.slider.is_same_node(event.target_element) { continue }
-    event.stop_propagation()
-    grip.offered = grip.slider.value
-    grip.slider.value = grip.kept
+fn hold_back(input: Event) {
+  if not input.is_trusted { return }
+  for _, edit finger in @down {
+    if finger.track.has_drag() { continue }
+    if edit finger.grip is some(grip) { grip.hold_back(input) }
   }
 }
 
-fn lift(event: TouchEvent) {
-  move(event)
+// A lone finger's tap on a button is left to the browser.
+fn finish_taps(event: TouchEvent) {
   for touch in touches_of(event) {
-    if @down.get(touch.identifier)?.course != :tap { continue }
-    if @grips.get(touch.identifier) is some(grip) {
-      if grip.offered is some(amount) { set(grip.slider, amount) }
+    finger = @down.get(touch.identifier) else continue
+    if finger.track.course != :tap { continue }
+    if finger.grip is some(grip) {
+      grip.accept_offer()
     } else if @are_several {
       control = event.target_element?.closest("button, label")?.as<HTMLElement>() else continue
 
@@ -106,24 +109,13 @@ fn lift(event: TouchEvent) {
       press(control)
     }
   }
-
-  forget(event)
 }
 
 fn forget(event: TouchEvent) {
-  for touch in touches_of(event) {
-    @down.swap_remove(touch.identifier)
-    @grips.swap_remove(touch.identifier)
-  }
+  for touch in touches_of(event) { @down.retain((id, _) => id != touch.identifier) }
 }
 
-action set(slider: HTMLInputElement, amount: Text) {
-  queue if running
-
-  slider.value = amount
-  _ = await slider.dispatch_event(Event("input", bubbles: true))
-}
-
+// This is why the page needs browser.Navigation, since Stet can't tell that it clicks no link.
 action press(control: HTMLElement) {
   queue if running
 
@@ -137,6 +129,9 @@ action press(control: HTMLElement) {
 pub fn touches_of(event: TouchEvent) -> List<Touch> {
   event.changed_touches.filter(touch => event.target == some(touch.target))
 }
+
+// The fingers that are down, and any that have just lifted.
+fn all_touches(event: TouchEvent) -> List<Touch> { event.touches + event.changed_touches }
 
 // Zooming shifts the window's corner too, so it counts as moving the page.
 fn place_of(touch: Touch) -> Place {

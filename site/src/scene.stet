@@ -77,7 +77,7 @@ fn answer_touch(canvas: HTMLCanvasElement, event: TouchEvent) {
 
     if is_on_cards(event) {
       event.prevent_default()
-      fingers.press_nothing(touch)
+      fingers.rule_out_tap(touch)
     }
   }
 }

@@ -14,7 +14,7 @@ test "a tap may slip by 15 pixels, and beyond that it's a drag only if it's most
     (20.0, 0.0, 30.0, Course.scroll),
   )
 
-  var moving = Finger(place(100.0, 100.0, 0.0))
+  var moving = Track(place(100.0, 100.0, 0.0))
   moving.move(place(100.0 + across, 100.0 + down, scrolled))
   expect moving.course == course
 }
