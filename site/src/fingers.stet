@@ -1,5 +1,6 @@
 // Has each finger do to a control what it meant to. Left to itself, a browser presses a button only
 // for a finger that's alone, and sets a slider as a finger lands, even if that goes on to scroll.
+// pointers.stet looks after a finger that's on an arm.
 //
 // This goes by touch events, since once one finger has scrolled, the rest get no pointer events.
 import browser

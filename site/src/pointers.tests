@@ -1,7 +1,7 @@
 // Gestures on the page's canvas, by a mouse or by fingers.
 import test_tabs { BrowserTab, css, wait }
 import ./helpers {
-  canvas, drawn_wave, has_knot_at, open_still_page, resting_x, rippling_arms, tap_arm,
+  canvas, drawn_wave, has_knot_at, open_phone, open_still_page, resting_x, rippling_arms, tap_arm,
 }
 
 with test_tabs
@@ -101,4 +101,20 @@ test "a press beside a knot draws it over, and a yank from there parts it either
   tab.point_at(canvas, 394.0 + 74.0 * way, 605.0)
   wait(2s)
   expect tab.is_visible("Join arms 4 and 5")
+}
+
+test "a stroking finger that has stopped combs the arm that's scrolled under it" {
+  set_time_limit(120s)
+  tab = open_phone(390, 844)
+  tab.tap("Stroke")
+  tab.type("Ripples last", "400")
+  tab.scroll_by("D3", 0.0, -5000.0)
+  wait(1s)
+  tab.finger_down(canvas, 174.0, 180.0)
+  tab.finger_move(canvas, 174.0, 186.0)
+  wait(35s)
+  expect rippling_arms(tab).is_empty()
+  tab.scroll_by("D3", 0.0, 120.0)
+  wait(1s)
+  expect rippling_arms(tab) == [3]
 }

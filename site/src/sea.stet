@@ -53,13 +53,6 @@ pub fn press(id: Int, at: Point, seconds: F64) {
   @has_been_touched = true
 }
 
-// A press that's over at once.
-pub fn tap(at: Point) {
-  var tapping = Hand(@tool, at, 0.0)
-  tapping.press(edit @animal, @area)
-  @has_been_touched = true
-}
-
 pub fn move(id: Int, to: Point, seconds: F64) {
   if edit @hands.get(id) is some(moving) { moving.move(edit @animal, @area, to, seconds) }
 }
