@@ -19,10 +19,10 @@ pub fn paint(
 
   for touching in hands {
     spot = touching.spot else continue
-    if touching.tool == :flick { continue }
+    if touching.tool() == :flick { continue }
     weight = area.point_of(animal, spot)
     paint_ring(pen, weight, "rgb(255 255 255 / 0.9)")
-    if touching.tool == :pinch { paint_thread(pen, weight, touching.at) }
+    if touching.tool() == :pinch { paint_thread(pen, weight, touching.at) }
   }
 }
 

@@ -2,8 +2,8 @@
 import ./arm { gap }
 import ./hand { Hand, pinch_at }
 import ./hand_helpers { LowerWeight, Ticks, area, draw_to, knotted, move_by }
-import ./squid { Pair, Squid }
-import ./stage { Point, Spot }
+import ./squid { Pair }
+import ./stage { Point }
 
 fn tugged_apart(pair: Pair) -> Squid {
   var animal = Squid()

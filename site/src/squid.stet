@@ -10,6 +10,17 @@ pub const tick_length = 10ms
 pub const pair_count = arm_count - 1
 pub type Pair = Int where 0 <= it < pair_count
 
+pub type Side = left | right
+
+pub fn Side.opposite(self) -> Side {
+  if self == :left { :right } else { :left }
+}
+
+// The pair that an arm makes with its neighbor on this side, if it has one there.
+pub fn Side.pair_of(self, index: ArmIndex) -> Pair? {
+  Pair.of(if self == :left { index - 1 } else { index })
+}
+
 // Only the lower part of an arm has suckers.
 const first_sucker = 20
 pub type Sucker = Weight where it >= first_sucker
@@ -264,8 +275,8 @@ pub data Pinch {
   has_knot: [Bool; pair_count] = [false; pair_count],
 }
 
-pub fn Pinch.has_moved(self, is_rightward: Bool) -> Bool {
-  way = if is_rightward { 1 } else { -1 }
+pub fn Pinch.has_moved(self, toward: Side) -> Bool {
+  way = if toward == :right { 1 } else { -1 }
   @trail.any(earlier => way * (@target - earlier) > tug_movement)
 }
 
@@ -298,8 +309,8 @@ pub fn Squid.pinch(edit self, index: ArmIndex, at: Weight, hand: Pinch) {
   }
 
   pull = hand.target - @places(index)[at]
-  is_tug = pull.abs() > tug_distance and hand.has_moved(is_rightward: pull > 0)
-  is_still = not hand.has_moved(is_rightward: true) and not hand.has_moved(is_rightward: false)
+  is_tug = pull.abs() > tug_distance and hand.has_moved(if pull > 0 { :right } else { :left })
+  is_still = not hand.has_moved(:right) and not hand.has_moved(:left)
   (behind, ahead) = if pull > 0 { (index - 1, index) } else { (index, index - 1) }
 
   var ticks_to_arrive = 7

@@ -2,10 +2,8 @@
 import ./arm { Weight }
 import ./hand { Hand, time_of }
 import ./hand_helpers { Height, Ticks, area, gesture, moving_arms }
-import ./holds { ArmIndex, arm_count }
-import ./squid { Squid, pair_count }
-import ./stage { Point }
-import ./touches { Strength }
+import ./holds { ArmIndex }
+import ./squid { pair_count }
 
 fn flicked(index: ArmIndex, weight: Weight, strength: Strength) -> Squid {
   var animal = Squid()
