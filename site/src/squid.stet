@@ -36,6 +36,10 @@ const tug_movement = gap / 10
 // Arms that were tugged apart swing back, and this keeps them from clinging again when they do.
 const shy_ticks = 800
 
+// About how long a pinched weight takes to reach the hand, when it's free and when a knot slows it.
+const free_pinch_ticks = 7
+const slowed_pinch_ticks = 50
+
 // About how long an elbow takes to turn, or to turn back.
 const elbow_ticks = 70
 
@@ -55,7 +59,7 @@ pub type Squid {
   // arms stay together, and since it bends nothing, it makes no sound.
   leans: [Int; arm_count] = [0; arm_count],
 }
-  // Nothing but a tug separates two arms, and `pinch` says when it's one.
+  // Nothing but a tug separates two arms, not even time, and `pinch` says when it's one.
   claim every method except [pinch, tug] {
     every pair in 0..pair_count { keeps_clinging(old @contacts, @contacts, pair) }
   }
@@ -129,11 +133,6 @@ pub fn Squid.tick(edit self, linger: Linger) {
   claim every index in 0..arm_count {
     not is_alone(old @contacts, index)
       or energy(@arms[index]) * (linger + 1) <= energy(old @arms[index]) * linger
-  }
-
-  // Arms never let go by themselves.
-  claim every pair in 0..pair_count {
-    not old @is_clinging(pair) or @contacts[pair] == old @contacts[pair]
   }
 
   // However they were knocked about, clinging arms are together again after one tick.
@@ -280,6 +279,15 @@ pub fn Pinch.has_moved(self, toward: Side) -> Bool {
   @trail.any(earlier => way * (@target - earlier) > tug_movement)
 }
 
+fn Pinch.is_still(self) -> Bool { not @has_moved(:left) and not @has_moved(:right) }
+
+// `pull` is how far the hand is to the right of the weight that it holds.
+fn Pinch.is_tug(self, pull: Int) -> Bool { pull.abs() > tug_distance and @has_moved(side_of(pull)) }
+
+fn side_of(pull: Int) -> Side {
+  if pull > 0 { :right } else { :left }
+}
+
 // Whether the hand is over two fifths of a gap to one side of a weight, and has come over a tenth
 // of a gap that way. `way` is 1 for the right, and -1 for the left.
 spec fn yanks(hand: Pinch, weight_place: Int, way: Int) -> Bool {
@@ -309,32 +317,46 @@ pub fn Squid.pinch(edit self, index: ArmIndex, at: Weight, hand: Pinch) {
   }
 
   pull = hand.target - @places(index)[at]
-  is_tug = pull.abs() > tug_distance and hand.has_moved(if pull > 0 { :right } else { :left })
-  is_still = not hand.has_moved(:right) and not hand.has_moved(:left)
-  (behind, ahead) = if pull > 0 { (index - 1, index) } else { (index, index - 1) }
+  toward = side_of(pull)
+  (behind, ahead) = (toward.opposite().pair_of(index), toward.pair_of(index))
 
-  var ticks_to_arrive = 7
-  if Pair.of(behind) is some(pair) and @is_clinging(pair) {
-    if is_tug { @tug(pair) } else { ticks_to_arrive = 50 }
+  // A pull strains the knot that the arm is drawn away from, and the one ahead if the hand has it.
+  held_ahead = if ahead is some(pair) and hand.has_knot[pair] { ahead } else { none }
+  if hand.is_tug(pull) {
+    if behind is some(pair) { @tug(pair) }
+    if held_ahead is some(pair) { @tug(pair) }
   }
 
-  if Pair.of(ahead) is some(pair) and @is_clinging(pair) and hand.has_knot[pair] {
-    if is_tug { @tug(pair) } else { ticks_to_arrive = 50 }
-  }
+  is_resisted = @knot_of(behind) is not none or @knot_of(held_ahead) is not none
+  is_slowed = is_resisted or would_chase(@knot_of(ahead), at, pull, hand)
+  step = pinch_step(@arms[index], at, pull, is_slowed)
+  if hand.is_still() { @calm_tangle(index) }
+  touches.pinch(edit @arms[index], at, step)
+  @turn_elbow(index, at)
+}
 
-  // A hand that chased the wobble of its own arm, or of a knot nearby, would drive it like a swing.
-  steady_pull = pull + @arms[index].wobble(at)
-  if Pair.of(ahead) is some(pair) and @contacts[pair] is :clinging(knot) {
-    is_nearby = (knot - at).abs() < touches.pinch_spread
-    if is_nearby and (is_still or pull.abs() < thickness) { ticks_to_arrive = 50 }
-  }
+// Where a pair clings, if there's such a pair and it does.
+fn Squid.knot_of(self, pair: Pair?) -> Sucker? {
+  if @contacts[try pair] is :clinging(knot) { knot } else { none }
+}
 
-  if is_still { @calm_tangle(index) }
-  touches.pinch(edit @arms[index], at, steady_pull.clamp(-gap, gap) / ticks_to_arrive)
+// Whether a quick pinch would only chase the wobble of a knot nearby, and so drive it like a swing.
+fn would_chase(knot: Sucker?, at: Weight, pull: Int, hand: Pinch) -> Bool {
+  is_nearby = knot is some(weight) and (weight - at).abs() < touches.pinch_spread
+  is_nearby and (hand.is_still() or pull.abs() < thickness)
+}
 
-  // The elbow gives way until it does half of the reaching. Otherwise the arm would swing so far
-  // when it's let go that it caught the arm on its other side. A pinch near the elbow gets less
-  // help, or the tip would be flung across the stage.
+// How far a pinched weight goes in one tick.
+fn pinch_step(limb: Arm, at: Weight, pull: Int, is_slowed: Bool) -> Int {
+  // A hand that chased the wobble of its own arm would drive it like a swing too.
+  steady_pull = (pull + limb.wobble(at)).clamp(-gap, gap)
+  steady_pull / if is_slowed { slowed_pinch_ticks } else { free_pinch_ticks }
+}
+
+// The elbow gives way to a pinch until it does half of the reaching. Otherwise the arm would swing
+// so far when it's let go that it caught the arm on its other side. A pinch near the elbow gets
+// less help, or the tip would be flung across the stage.
+fn Squid.turn_elbow(edit self, index: ArmIndex, at: Weight) {
   lever = max(at + 1, weight_count / 2)
   @leans[index] += @arms[index].outline()[at] * weight_count / lever / elbow_ticks
 }
