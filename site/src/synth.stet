@@ -2,12 +2,13 @@
 import math { pi }
 import ./arm { weight_count }
 import ./glide { Glide, Length, Samples, Stride, cycle }
+import ./holds { ArmIndex, arm_count }
 import ./notes { Note }
 import ./wave { Wave, steps_in_cycle }
 
-// A held note, which of its arm's turns this is, its pitch in hertz, its arm's wave just now, and
-// where that arm is, from 0 on the left to 1 on the right.
-pub data Tone { note: Note, turn: Int, pitch: F64, wave: Wave, pan: Share }
+// A held note, its arm, which of that arm's turns this is, its pitch in hertz, and the arm's wave
+// just now.
+pub data Tone { note: Note, arm: ArmIndex, turn: Int, pitch: F64, wave: Wave }
 
 // The arms move a frame at a time, and a voice takes this long to go from one wave to the next.
 const blend_seconds = 0.04
@@ -20,10 +21,21 @@ const glide_seconds = 0.5
 // Each of the eight voices has this share of full volume.
 const headroom = 0.125
 
-pub type Share = F64 where 0.0 <= it <= 1.0
+type Share = F64 where 0.0 <= it <= 1.0
+
+// Where each arm is heard, from 0 on the left to 1 on the right.
+type Pans = [Share; arm_count]
+
+fn spread_evenly() -> Pans {
+  var pans: Pans = [0.0; arm_count]
+  for index in 0..arm_count { pans[index] = 0.2 + 0.6 * F64(index) / F64(arm_count - 1) }
+
+  pans
+}
 
 data Voice {
   note: Note,
+  arm: ArmIndex,
   turn: Int,
   pitch: Glide,
   phase: Int = 0,
@@ -33,11 +45,10 @@ data Voice {
   blend_length: Length,
   blend_left: Samples = 0,
   volume: Share = 0.0,
-  pan: Share,
   is_held: Bool = true,
 }
 
-pub type Synth { sample_rate: F64, voices: List<Voice> = [] }
+pub type Synth { sample_rate: F64, pans: Pans, voices: List<Voice> = [] }
   // No glide has more than `glide_seconds` left, and a note that has been let go doesn't glide.
   claim every voice in @voices {
     voice.pitch.left <= if voice.is_held { length_of(glide_seconds, @sample_rate) } else { 0 }
@@ -48,25 +59,27 @@ pub type Synth { sample_rate: F64, voices: List<Voice> = [] }
   }
   // No two voices are for the same turn of the same arm.
   claim every i, a in @voices {
-    every j, b in @voices { i == j or a.pan != b.pan or a.turn != b.turn }
+    every j, b in @voices { i == j or a.arm != b.arm or a.turn != b.turn }
   }
+  // An arm is always heard from the same place.
+  claim every method { identical(@pans, old @pans) }
 
-pub fn Synth.new(sample_rate: F64) -> Synth {
+pub fn Synth.new(sample_rate: F64, pans: Pans = spread_evenly()) -> Synth {
   claim result.voices.is_empty()
 
-  Synth { sample_rate }
+  Synth { sample_rate, pans }
 }
 
 pub spec fn has_each_note_and_arm_once(tones: [Tone]) -> Bool {
   every i, a in tones {
-    every j, b in tones { i == j or (a.note != b.note and a.pan != b.pan) }
+    every j, b in tones { i == j or (a.note != b.note and a.arm != b.arm) }
   }
 }
 
 spec fn sings(voice: Voice, tone: Tone, sample_rate: F64) -> Bool {
   voice.is_held
     and voice.note == tone.note
-    and voice.pan == tone.pan
+    and voice.arm == tone.arm
     and voice.turn == tone.turn
     and voice.pitch.to == stride_of(tone.pitch, sample_rate)
     and identical(voice.to, tone.wave)
@@ -102,7 +115,7 @@ pub fn Synth.play(edit self, tones: [Tone]) {
   // No voice that was sounding is cut off, or jumps to another pitch or place in its cycle.
   claim @voices.size >= old @voices.size
   claim every i, before in old @voices {
-    @voices[i].pan == before.pan
+    @voices[i].arm == before.arm
       and @voices[i].pitch.stride() == before.pitch.stride()
       and @voices[i].phase == before.phase
       and @voices[i].volume == before.volume
@@ -191,10 +204,10 @@ pub fn Synth.play(edit self, tones: [Tone]) {
       blend_length = length_of(blend_seconds, @sample_rate)
       @voices.push(Voice {
         note: tone.note,
+        arm: tone.arm,
         turn: tone.turn,
         pitch: Glide.steady(stride),
         blend_length,
-        pan: tone.pan,
       })
     }
 
@@ -222,7 +235,9 @@ pub fn Synth.fill(edit self, edit block: [F32]) {
     any before in old @voices { has_advanced(before, voice, block.size / 2) }
   }
 
-  for edit voice in @voices { voice.add_to(edit block, 1.0 / @sample_rate) }
+  for edit voice in @voices {
+    voice.add_to(edit block, @pans[voice.arm], 1.0 / @sample_rate)
+  }
 
   @voices.retain(voice => voice.is_held or voice.volume > 0.0)
 }
@@ -244,16 +259,16 @@ fn length_of(seconds: F64, sample_rate: F64) -> Length {
 // cancel out. But if it's now on another arm or at another pitch, it needs a new one.
 fn voice_for(voices: [Voice], tone: Tone, stride: Stride) -> Int? {
   if voices.find_where(voice => voice.plays(tone)) is some(own) { return own }
-  voices.find_where(it => it.note == tone.note and it.pan == tone.pan and it.pitch.to == stride)
+  voices.find_where(it => it.note == tone.note and it.arm == tone.arm and it.pitch.to == stride)
 }
 
 // This goes by the arm and its turn, so a note that's moved by an octave keeps its voice.
-fn Voice.plays(self, tone: Tone) -> Bool { @pan == tone.pan and @turn == tone.turn }
+fn Voice.plays(self, tone: Tone) -> Bool { @arm == tone.arm and @turn == tone.turn }
 
 fn Voice.follow(edit self, latest: Wave) {
   // A new shape doesn't disturb the reading.
   claim @note == old @note and @pitch == old @pitch and @phase == old @phase
-  claim @pan == old @pan and @turn == old @turn and @volume == old @volume
+  claim @arm == old @arm and @turn == old @turn and @volume == old @volume
   claim @is_held and identical(@to, latest)
   claim @blend_length == old @blend_length
   claim @blend_left == if latest == old @to { old @blend_left } else { @blend_length }
@@ -269,12 +284,12 @@ fn Voice.follow(edit self, latest: Wave) {
   @is_held = true
 }
 
-fn Voice.add_to(edit self, edit block: [F32], sample_seconds: F64) {
+fn Voice.add_to(edit self, edit block: [F32], pan: Share, sample_seconds: F64) {
   // The outline is read at the voice's pitch, whatever its shape.
   claim has_advanced(old self, self, block.size / 2)
   claim if is_silent(old self) { is_unchanged(block, old block) }
 
-  (left, right) = shares_of(@pan)
+  (left, right) = shares_of(pan)
   swell = sample_seconds / if @is_held { attack_seconds } else { -release_seconds }
   for frame in 0..block.size / 2 {
     sample = @sample()
@@ -299,7 +314,7 @@ fn shares_of(pan: Share) -> (Share, Share) { ((pan * pi / 2.0).cos(), (pan * pi 
 // Whether `after` is the same voice, that many samples later.
 spec fn has_advanced(before: Voice, after: Voice, samples: Int) -> Bool {
   after.note == before.note
-    and after.pan == before.pan
+    and after.arm == before.arm
     and after.turn == before.turn
     and after.is_held == before.is_held
     and glide.is_later(before.pitch, after.pitch, samples)

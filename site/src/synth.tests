@@ -7,6 +7,17 @@ import ./tuning { Cents, Tuning }
 const rate = 44_000.0
 const a2 = 45
 
+// Here the arms are heard from places that are easy to tell apart. So the left channel has all of
+// an arm on the far left, and none of one on the far right.
+const test_pans: Pans = [0.0, 0.2, 0.5, 0.5, 0.5, 0.5, 0.8, 1.0]
+const far_left = 0
+const near_left = 1
+const middle = 3
+const near_right = 6
+const far_right = 7
+
+fn new_synth(sample_rate: F64 = rate) -> Synth { Synth(sample_rate, pans: test_pans) }
+
 fn sine(harmonic: Int) -> Wave {
   var levels = wave.silence
   for i in 0..weight_count {
@@ -16,8 +27,8 @@ fn sine(harmonic: Int) -> Wave {
   levels
 }
 
-fn tone_of(note: Note, levels: Wave, pan: Share = 0.0) -> Tone {
-  Tone { note, turn: 1, pitch: Tuning {}.pitch(note, 0), wave: levels, pan }
+fn tone_of(note: Note, levels: Wave, arm: ArmIndex = far_left) -> Tone {
+  Tone { note, arm, turn: 1, pitch: Tuning {}.pitch(note, 0), wave: levels }
 }
 
 // The next samples, with left and right taking turns.
@@ -44,14 +55,15 @@ fn strength_at(samples: [F64], frequency: F64) -> F64 {
 }
 
 fn sounding(tones: [Tone]) -> Synth {
-  var synth = Synth(rate)
+  var synth = new_synth()
   synth.play(tones)
   _ = listen(edit synth, 0.1)
   synth
 }
 
 test "two notes each play their own wave at their own pitch" {
-  var synth = sounding([tone_of(a2, sine(1), pan: 0.0), tone_of(a2 + 12, sine(3), pan: 0.5)])
+  var synth =
+    sounding([tone_of(a2, sine(1), arm: far_left), tone_of(a2 + 12, sine(3), arm: middle)])
 
   heard = left_of(listen(edit synth, 0.5))
   expect strength_at(heard, 110.0).is_near(0.125, 0.001)
@@ -60,7 +72,7 @@ test "two notes each play their own wave at their own pitch" {
 }
 
 test "a note stays on its pitch while its arm is flicked, stroked, stiffened and pinched" {
-  var limb = Arm {}, synth = Synth(rate), heard = List<F64>()
+  var limb = Arm {}, synth = new_synth(), heard = List<F64>()
   for tick in 0..400 {
     match tick {
       0 => touches.flick(edit limb, 15, 1.0)
@@ -71,7 +83,7 @@ test "a note stays on its pitch while its arm is flicked, stroked, stiffened and
     }
 
     limb.tick(1500)
-    synth.play([tone_of(a2, wave.of(limb.outline()), pan: 0.0)])
+    synth.play([tone_of(a2, wave.of(limb.outline()), arm: far_left)])
     heard.extend(left_of(listen(edit synth, 0.01)))
   }
 
@@ -90,17 +102,17 @@ test "a note stays on its pitch while its arm is flicked, stroked, stiffened and
 }
 
 test "a note whose arm has come to rest is exactly silent" {
-  var synth = sounding([tone_of(a2, sine(1), pan: 0.5)])
-  synth.play([tone_of(a2, wave.of(Arm {}.outline()), pan: 0.5)])
+  var synth = sounding([tone_of(a2, sine(1), arm: middle)])
+  synth.play([tone_of(a2, wave.of(Arm {}.outline()), arm: middle)])
   expect peak(listen(edit synth, 0.05)) > 0.01
   expect peak(listen(edit synth, 0.05)) == 0.0
 }
 
 test "it's silent as soon when the page keeps sending it the same still wave" {
-  var synth = sounding([tone_of(a2, sine(1), pan: 0.5)])
+  var synth = sounding([tone_of(a2, sine(1), arm: middle)])
   var peaks = List<F64>()
   for _ in 0..10 {
-    synth.play([tone_of(a2, wave.silence, pan: 0.5)])
+    synth.play([tone_of(a2, wave.silence, arm: middle)])
     peaks.push(peak(listen(edit synth, 0.02)))
   }
 
@@ -108,24 +120,24 @@ test "it's silent as soon when the page keeps sending it the same still wave" {
 }
 
 test "a note on a still arm changes nothing in the sound of another" {
-  singing = tone_of(a2, sine(2), pan: 0.2)
+  singing = tone_of(a2, sine(2), arm: near_left)
   var alone = sounding([singing])
-  var together = sounding([tone_of(a2 + 7, wave.silence, pan: 0.8), singing])
+  var together = sounding([tone_of(a2 + 7, wave.silence, arm: near_right), singing])
   heard = listen(edit together, 0.05)
   expect peak(heard) > 0.1 and heard == listen(edit alone, 0.05)
 }
 
 test "a note that's let go fades out, and its voice is freed" {
-  var synth = sounding([tone_of(a2, sine(1), pan: 0.5)])
+  var synth = sounding([tone_of(a2, sine(1), arm: middle)])
   synth.play([])
   expect peak(listen(edit synth, 0.36)) > 0.01
   expect peak(listen(edit synth, 0.1)) == 0.0 and synth.voices.is_empty()
 }
 
 test "starting, reshaping, letting go and starting again make no click" {
-  var synth = Synth(rate), heard: List<F64> = [0.0]
+  var synth = new_synth(), heard: List<F64> = [0.0]
   for harmonic in [1, -1, 0, 1, 0] {
-    synth.play(if harmonic == 0 { [] } else { [tone_of(a2, sine(harmonic), pan: 0.0)] })
+    synth.play(if harmonic == 0 { [] } else { [tone_of(a2, sine(harmonic), arm: far_left)] })
     heard.extend(left_of(listen(edit synth, 0.0975)))
   }
 
@@ -134,14 +146,23 @@ test "starting, reshaping, letting go and starting again make no click" {
 }
 
 test "an arm on the right is heard on the right" {
-  var synth = sounding([tone_of(a2, sine(1), pan: 1.0)])
+  var synth = sounding([tone_of(a2, sine(1), arm: far_right)])
   heard = listen(edit synth, 0.1)
   expect peak(left_of(heard)) < 1e-6 and peak(heard) > 0.1
 }
 
+test "the page's synth spreads the arms from a fifth of the way across to four fifths" {
+  (index, pan) = each((0, "0.20"), (1, "0.29"), (4, "0.54"), (7, "0.80"))
+  var synth = Synth(rate)
+  synth.play([tone_of(a2, sine(1), arm: index)])
+  heard = listen(edit synth, 0.1)
+  (left, right) = (peak(left_of(heard)), peak(heard.chunks(2).map(frame => frame[1])))
+  expect (right.atan2(left) / (pi / 2.0)).to_fixed(2) == pan
+}
+
 test "a note that comes straight back on another arm is heard from that arm" {
-  var synth = sounding([tone_of(a2, sine(1), pan: 0.0)])
-  synth.play([tone_of(a2, sine(1), pan: 1.0)])
+  var synth = sounding([tone_of(a2, sine(1), arm: far_left)])
+  synth.play([tone_of(a2, sine(1), arm: far_right)])
   _ = listen(edit synth, 0.4)
   heard = listen(edit synth, 0.1)
   expect peak(left_of(heard)) < 1e-6 and peak(heard) > 0.1
@@ -153,8 +174,8 @@ test "every note is in tune to a hundredth of a hertz, at the usual sample rates
   // This is C2, and each semitone is the twelfth root of two higher.
   var pitch = 65.406391
   for note in 36..=76 {
-    var synth = Synth(sample_rate)
-    synth.play([tone_of(note, sine(1), pan: 0.0)])
+    var synth = new_synth(sample_rate)
+    synth.play([tone_of(note, sine(1), arm: far_left)])
     heard = left_of(listen(edit synth, 0.25))
 
     // When the sound rises through zero, in samples, once it has swelled.
@@ -227,7 +248,7 @@ test "a change during a glide starts a new one from the pitch that it has reache
 
 test "a note whose pitch is the same sounds just the same while another glides" {
   root = tone_of(a2 + 5, sine(1))
-  other = Tone { ..tone_at(110.0), pan: 1.0 }
+  other = Tone { ..tone_at(110.0), arm: far_right }
   var alone = sounding([root]), together = sounding([root, other])
   heard = keep_playing(edit together, [root, Tone { ..other, pitch: 113.0 }], 0.6)
   for i, sample in keep_playing(edit alone, [root], 0.6) { expect heard[i].is_near(sample, 1e-12) }
@@ -240,7 +261,7 @@ test "a note that's let go during a glide fades at the pitch that it had reached
 }
 
 test "a note on a still arm is exactly silent, however it's retuned" {
-  var synth = Synth(rate)
+  var synth = new_synth()
   for pitch in [110.0, 113.0, 104.0] {
     still = Tone { ..tone_at(pitch), wave: wave.silence }
     expect peak(keep_playing(edit synth, [still], 0.3)) == 0.0
@@ -254,7 +275,7 @@ test "after a glide, any note is within a thousandth of a hertz, at the usual sa
 ) {
   pitch = tuned.pitch(note, nudge)
   for sample_rate in [44_100.0, 48_000.0, 96_000.0] {
-    var synth = Synth(sample_rate)
+    var synth = new_synth(sample_rate)
     synth.play([tone_of(note, sine(1))])
     synth.play([Tone { ..tone_of(note, sine(1)), pitch }])
     _ = listen(edit synth, 0.5 * sample_rate / rate)
@@ -268,7 +289,7 @@ test "a nudged note fades at its pitch, even if it's held again at once without 
   gap = each(0.0, 0.05)
   nudged = tone_at(294.68)
   again = Tone { ..tone_at(293.66), turn: 2 }
-  var synth = sounding([nudged]), fading = sounding([nudged]), fresh = Synth(rate)
+  var synth = sounding([nudged]), fading = sounding([nudged]), fresh = new_synth()
   _ = keep_playing(edit synth, [], gap)
   _ = keep_playing(edit fading, [], gap)
   tail = keep_playing(edit fading, [], 0.5)
@@ -325,21 +346,21 @@ test "a note that's moved down and soon up again turns back from the pitch that 
 
 test "a note that can't move never wavers, while another glides down beside it" {
   d2 = tone_of(38, sine(1))
-  var alone = sounding([d2]), together = sounding([d2, tone_of(48, sine(1), pan: 1.0)])
-  heard = keep_playing(edit together, [d2, tone_of(36, sine(1), pan: 1.0)], 0.6)
+  var alone = sounding([d2]), together = sounding([d2, tone_of(48, sine(1), arm: far_right)])
+  heard = keep_playing(edit together, [d2, tone_of(36, sine(1), arm: far_right)], 0.6)
   for i, sample in keep_playing(edit alone, [d2], 0.6) { expect heard[i].is_near(sample, 1e-12) }
 }
 
 test "a note that moves to another's old name glides there on its own arm" {
-  var synth = sounding([tone_of(a2, sine(1)), tone_of(a3, sine(1), pan: 1.0)])
-  moved: List<Tone> = [tone_of(a3, sine(1)), tone_of(a4, sine(1), pan: 1.0)]
+  var synth = sounding([tone_of(a2, sine(1)), tone_of(a3, sine(1), arm: far_right)])
+  moved: List<Tone> = [tone_of(a3, sine(1)), tone_of(a4, sine(1), arm: far_right)]
   expect 110.0 < pitches_of(keep_playing(edit synth, moved, 0.5))[0] < 115.0
   expect is_steady_at(pitches_of(keep_playing(edit synth, moved, 0.1)), 220.0)
   expect synth.voices.size == 2
 }
 
 test "a new note on a moved note's old key starts at its own pitch, while that one glides away" {
-  nudged = Tone { ..tone_of(a3, sine(1), pan: 1.0), pitch: Tuning {}.pitch(a3, -7) }
+  nudged = Tone { ..tone_of(a3, sine(1), arm: far_right), pitch: Tuning {}.pitch(a3, -7) }
   moved = Tone { ..nudged, note: a4, pitch: Tuning {}.pitch(a4, -7) }
   var synth = sounding([nudged])
   heard = keep_playing(edit synth, [tone_of(a3, sine(1)), moved], 0.3)
@@ -353,7 +374,7 @@ test "a new note an octave from its arm's last one doesn't glide" {
 }
 
 test "a note on a still arm is exactly silent, however it's moved" {
-  var synth = Synth(rate)
+  var synth = new_synth()
   for note in [50, 62, 74, 62] {
     expect peak(keep_playing(edit synth, [tone_of(note, wave.silence)], 0.3)) == 0.0
   }

@@ -2,17 +2,17 @@
 import ./arm { energy }
 import ./holds { ArmIndex, Holds, arm_count }
 import ./squid { Squid }
-import ./synth { Share, Tone, has_each_note_and_arm_once }
+import ./synth { Tone, has_each_note_and_arm_once }
 import ./tuning { Tuning }
 import ./wave
 
 // Whether this is the tone of the note that owns the arm.
 spec fn is_tone_of(tone: Tone, held: Holds, tuned: Tuning, animal: Squid, index: ArmIndex) -> Bool {
   held.owners[index] == some(tone.note)
+    and tone.arm == index
     and tone.turn == held.turns[index]
     and identical(tone.pitch, tuned.pitch(tone.note, held.nudges[index]))
     and identical(tone.wave, wave.of(animal.arms[index].outline()))
-    and tone.pan == pan_of(index)
 }
 
 pub fn of(held: Holds, tuned: Tuning, animal: Squid) -> List<Tone> {
@@ -44,23 +44,15 @@ pub fn of(held: Holds, tuned: Tuning, animal: Squid) -> List<Tone> {
     }
 
     note = owner else continue
-    prove every earlier in 0..index { pan_of(earlier) != pan_of(index) } by {
-      pans_differ(earlier, index)
-    }
-
     pitch = tuned.pitch(note, held.nudges[index])
     tones.push(Tone {
       note,
+      arm: index,
       turn: held.turns[index],
       pitch,
       wave: wave.of(animal.arms[index].outline()),
-      pan: pan_of(index),
     })
   }
 
   tones
 }
-
-proof fn pans_differ(a: ArmIndex, b: ArmIndex) { claim a == b or pan_of(a) != pan_of(b) }
-
-fn pan_of(index: ArmIndex) -> Share { 0.2 + 0.6 * F64(index) / F64(arm_count - 1) }

@@ -15,7 +15,7 @@ fn crest(tone: Tone) -> Int? {
   tone.wave.find_where(level => level.abs() == wave.loudness(tone.wave))
 }
 
-test "each of four notes gets the shape of its own arm, from that arm's side" {
+test "each of four notes gets the shape of its own arm, and says which that is" {
   animal = rippling_unalike()
   var held = Holds()
   for note in [60, 50, 70, 40] { _ = held.hold(note, animal.motions()) }
@@ -23,7 +23,7 @@ test "each of four notes gets the shape of its own arm, from that arm's side" {
   playing = of(held, Tuning {}, animal)
   expect playing.map(tone => tone.note) == [40, 70, 60, 50]
   expect playing[0].wave == wave.silence and playing[1..].map(crest) == [10, 25, 40]
-  expect playing.map(tone => tone.pan.to_fixed(2)) == ["0.20", "0.29", "0.54", "0.80"]
+  expect playing.map(tone => tone.arm) == [0, 1, 4, 7]
 }
 
 test "an arm that has no note isn't heard, however it ripples" {
